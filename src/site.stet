@@ -1,0 +1,98 @@
+// What the crew has on the street. Currents are in hundredths of an amp and lengths are in
+// centimeters, so that every comparison with a rating is exact.
+import decimal
+
+// These ranges are far beyond any rehearsal. They keep the arithmetic from overflowing.
+pub type Centiamps = Int where 0 < it <= 10_000_000
+pub type Centimeters = Int where 0 <= it <= 10_000_000
+pub type Coordinate = Int where -10_000_000 <= it <= 10_000_000
+pub type Count = Int where 0 <= it <= 100_000
+pub type Percent = Int where 1 <= it <= 100
+
+// L1, L2 and L3 are numbered from 0.
+pub type Phase = Int where 0 <= it < 3
+pub type PhaseCount = Int where 1 <= it <= 3
+
+pub data Position { x: Coordinate, y: Coordinate }
+
+// A plug fits a socket if they have the same connector. `id` is a place in `Site.connector_names`.
+pub data Connector { id: Size, is_three_phase: Bool }
+
+// A number of outlets that are alike. Each has the rating to itself.
+pub data Bank {
+  connector: Connector,
+  rating: Centiamps,
+  phase: Phase?,  // This is none if the outlets pass on every phase that reaches their unit.
+  count: Count,
+}
+
+pub type Role = main_vocals | backup_vocals | other
+
+// A rating or a draw is for each phase.
+pub type Kind =
+  | generator(rating: Centiamps, phases: PhaseCount)
+  | box(rating: Centiamps)
+  | equipment(draw: Centiamps, role: Role)
+
+// Anything that stands on the street. A generator has no inlet, and equipment has no outlets.
+pub data Unit { name: Text, at: Position, kind: Kind, inlet: Connector?, banks: List<Bank> }
+
+// A number of cables that are alike. The plug is the end that points to the generator.
+pub data Stock {
+  name: Text,
+  plug: Connector,
+  socket: Connector,
+  length: Centimeters,
+  rating: Centiamps,
+  count: Count,
+} where plug.is_three_phase == socket.is_three_phase
+
+pub data Limits {
+  load_percent: Percent,
+  slack: Centimeters,
+  max_phase_gap: Centiamps? = none,
+  max_path: Centimeters? = none,
+  max_cables_per_run: Count? = none,
+}
+
+pub data Site {
+  connector_names: List<Text>,
+  units: List<Unit>,
+  stock: List<Stock>,
+  limits: Limits,
+  // The ways that the crew measured, by the places of their ends in `units`, with the lower first.
+  measured: Map<(Size, Size), Centimeters> = Map(),
+}
+
+pub fn Unit.has_role(self, role: Role) -> Bool { @kind is :equipment(_, own) and own == role }
+
+// Returns the most that the electrician allows on something with this rating.
+pub fn Limits.allowed(self, rating: Centiamps) -> Int {
+  claim every load: Int { (load <= result) == (load * 100 <= rating * @load_percent) }
+  claim 0 <= result <= rating
+
+  rating * @load_percent / 100
+}
+
+// Returns how much cable it takes to join two units, with the slack.
+pub fn Site.needed_length(self, from: Size, to: Size) -> Int {
+  require from < @units.size and to < @units.size
+
+  a = @units[from].at
+  b = @units[to].at
+  along_streets = (a.x - b.x).abs() + (a.y - b.y).abs()
+  (@measured.get((min(from, to), max(from, to))) else along_streets) + @limits.slack
+}
+
+pub fn amps_text(centiamps: Int) -> Text {
+  "{decimal.text(centiamps, 2).without_trailing_zeros()} A"
+}
+
+pub fn meters_text(centimeters: Int) -> Text {
+  "{decimal.text(centimeters, 2).without_trailing_zeros()} m"
+}
+
+expect amps_text(1250) == "12.5 A" and meters_text(10_000) == "100 m" and amps_text(0) == "0 A"
+
+// A share that isn't a whole number of hundredths is rounded down.
+expect Limits { load_percent: 75, slack: 0 }.allowed(1001) == 750

@@ -1,0 +1,103 @@
+const corner: Str = embed "../examples/corner.json"
+
+// Returns why the example is refused after a change to its text.
+fn refusal(before: Str, after: Str) -> Text {
+  expect corner.contains(before)
+  _ = read(corner.replace(before, after)) catch e { return e.message }
+  "accepted"
+}
+
+fn with_measured(entries: Str) -> Text { `"measured": [` + entries + `], "cables":` }
+
+test "a site is read in exact units" {
+  found = read(corner)
+  single = Connector { id: 0, is_three_phase: false }
+  expect found.limits == Limits { load_percent: 80, slack: 200 }
+  expect found.units.map(unit => unit.kind) == [
+    :generator(4000, 3),
+    :generator(2000, 1),
+    :box(3200),
+    :equipment(600, :main_vocals),
+    :equipment(400, :backup_vocals),
+    :equipment(350, :other),
+    :equipment(1000, :other),
+    :equipment(900, :other),
+  ]
+  expect found.units[0].banks[0].phase is none and found.units[1].banks[0].phase == 0
+  expect found.units[2].banks[2] == Bank { connector: single, rating: 2000, phase: 2, count: 2 }
+  expect found.stock[2]
+    == Stock { name: "Short", plug: single, socket: single, length: 1000, rating: 1000, count: 3 }
+}
+
+test "the optional limits are read" {
+  more = `"max_phase_gap_amps": 7.5, "max_path_meters": 120, "max_cables_per_run": 2, "slack`
+  expect read(corner.replace(`"slack`, more)).limits == Limits {
+    load_percent: 80,
+    slack: 200,
+    max_phase_gap: 750,
+    max_path: 12_000,
+    max_cables_per_run: 2,
+  }
+}
+
+test "a cable follows the streets, unless the way was measured" {
+  expect read(corner).needed_length(2, 5) == 300 + 400 + 200
+
+  way = `{ "between": ["cavaquinho", "Corner box"], "meters": 5 }`
+  found = read(corner.replace(`"cables":`, with_measured(way)))
+  expect found.needed_length(2, 5) == 700 and found.needed_length(5, 2) == 700
+  expect found.needed_length(2, 6) == 1700
+}
+
+test "a measured way has to be possible" {
+  way = `{ "between": ["Truck", "Subwoofer"], "meters": 30 }`
+  expect refusal(`"cables":`, with_measured(way.replace("30", "29.99")))
+    == "the measured way between Truck and Subwoofer is shorter than a straight line"
+  expect refusal(`"cables":`, with_measured("{way}, {way}")).ends_with("is given twice")
+  expect refusal(`"cables":`, with_measured(way.replace("Subwoofer", "Truck")))
+    .ends_with("needs two different ends")
+  expect refusal(`"cables":`, with_measured(way.replace("Subwoofer", "Sub")))
+    .ends_with("no generator, box or piece of equipment is named Sub")
+}
+
+test "a bad number or a misspelled word is refused with its line" {
+  expect refusal("3.5", "-3.5")
+    == `line 21: "equipment[2].amps": must be above 0 and at most 100000`
+  expect refusal("3.5", "3.505").starts_with("line 21: ")
+  expect refusal(": 80", ": 101") == `line 2: "limits.load_percent": must be 1 to 100`
+  expect refusal(`"role": "main`, `"rol": "main`).starts_with("line 19: ")
+  expect refusal("backup_vocals", "backup").starts_with("line 20: ")
+  expect refusal(`"load_percent": 80,`, "").contains("load_percent")
+}
+
+test "names have to be printable, known and different" {
+  expect refusal("Cavaquinho", " ").ends_with("can't be blank or hold control characters")
+  expect refusal("Cavaquinho", `a\nb`).ends_with("can't be blank or hold control characters")
+  expect refusal("Cavaquinho", "TRUCK")
+    == "more than one generator, box or piece of equipment is named TRUCK"
+  expect refusal("Short", "Long") == "more than one kind of cable is named Long"
+  expect refusal(`["CEE32"]`, `["CEE32", "nbr20"]`) == "more than one connector is named nbr20"
+  expect refusal(`"plug": "CEE32"`, `"plug": "CEE23"`) == "Trunk: no connector is named CEE23"
+}
+
+test "wiring that can't exist is refused" {
+  expect refusal(`"phase": 2, `, "") == `Corner box: its NBR20 outlet needs a "phase", from 1 to 3`
+  expect refusal(`"inlet": "CEE32"`, `"inlet": "NBR20"`)
+    == "Corner box: its NBR20 outlet is on phase 2, but the supply has 1 phase"
+  expect refusal(`"phase_amps": 40`, `"phase_amps": 40, "phases": 2`)
+    == "Truck: its CEE32 outlet needs a three-phase supply"
+  expect refusal(`"amps": 32 }]`, `"amps": 32, "phase": 1 }]`)
+    == `Truck: its CEE32 outlet has all three phases, so leave out "phase"`
+  expect refusal(`"socket": "CEE32"`, `"socket": "NBR20"`)
+    == "Trunk: only one end is three-phase, so enter it as a box"
+}
+
+test "a damaged file is read or refused, and never crashes" (position: u16, new_byte: u8?) {
+  var source = copy corner.bytes
+  index = Int(position) % source.size
+  if new_byte is some(byte) { source[index] = byte } else { source.truncate(index) }
+  _ = read(source.utf8_lossy()) catch e {
+    expect not e.message.is_empty()
+    return
+  }
+}
