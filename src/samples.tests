@@ -1,0 +1,49 @@
+// Sites and wirings that several modules' tests share.
+import ./site { Site }
+import ./site_file
+import ./wiring { Cable, Outlet, Run }
+
+pub const corner_json: Str = embed "../examples/corner.json"
+
+// The places of the example's units and kinds of cable.
+pub const truck = 0
+pub const portable = 1
+pub const corner_box = 2
+pub const lead_vocals = 3
+pub const spare_vocals = 4
+pub const cavaquinho = 5
+pub const subwoofer = 6
+pub const far_speakers = 7
+pub const trunk = 0
+pub const long = 1
+pub const short = 2
+
+pub fn corner() -> Site { site_file.read(corner_json) }
+
+// Returns the example after a change to its text.
+pub fn corner_with(before: Str, after: Str) -> Site {
+  expect corner_json.contains(before)
+  site_file.read(corner_json.replace(before, after))
+}
+
+fn run(source: Size, outlet: (Size, Size), cables: [(Size, Size)], target: Size) -> Run {
+  Run {
+    source,
+    outlet: Outlet { bank: outlet.0, number: outlet.1 },
+    cables: cables.map(((stock, number)) => Cable { stock, number }),
+    target,
+    upstream: if source == corner_box { 0 } else { none },
+  }
+}
+
+// A safe wiring for the example, which was worked out by hand.
+pub fn corner_runs() -> List<Run> {
+  [
+    run(truck, (0, 0), [(trunk, 0), (trunk, 1)], corner_box),
+    run(corner_box, (0, 0), [(short, 0)], lead_vocals),
+    run(corner_box, (0, 1), [(short, 1)], cavaquinho),
+    run(corner_box, (1, 0), [(long, 0)], subwoofer),
+    run(corner_box, (2, 0), [(long, 1), (long, 2)], far_speakers),
+    run(portable, (0, 0), [(short, 2)], spare_vocals),
+  ]
+}
