@@ -1,0 +1,89 @@
+import ./samples { corner, corner_runs, corner_with, long, short, spare_vocals, truck }
+import ./wiring { Cable, Outlet }
+
+fn verdict(site: Site, runs: [Run]) -> BrokenRule? {
+  _ = check(site, runs) catch broken { return broken }
+  none
+}
+
+// Checks the hand-made wiring after a change to it.
+fn rewired(change: fn(edit List<Run>)) -> BrokenRule? {
+  var runs = corner_runs()
+  change(edit runs)
+  verdict(corner(), runs)
+}
+
+// Checks the hand-made wiring after a change to the site's text.
+fn on_site(before: Str, after: Str) -> BrokenRule? {
+  verdict(corner_with(before, after), corner_runs())
+}
+
+fn with_limit(limit: Str) -> BrokenRule? { on_site(`"slack`, limit + `, "slack`) }
+
+test "a safe wiring passes" { expect verdict(corner(), corner_runs()) is none }
+
+test "a wiring has to be a tree that reaches all the equipment" {
+  expect rewired(runs => runs[1].upstream = none) == :not_a_tree
+  expect rewired(runs => runs[1].upstream = 1) == :not_a_tree
+  expect rewired(runs => runs[2].upstream = 1) == :not_a_tree
+  expect rewired(runs => runs[2].target = runs[1].target) == :not_a_tree
+  expect rewired(runs => runs[5].target = truck) == :not_a_tree
+  expect rewired(runs => runs.truncate(5)) == :unpowered_equipment
+  expect rewired(runs => runs.clear()) == :unpowered_equipment
+}
+
+test "only what the crew owns is used, and only once" {
+  expect rewired(runs => runs[1].cables[0].number = 3) == :not_a_tree
+  expect rewired(runs => runs[1].outlet.number = 2) == :not_a_tree
+  expect rewired(runs => runs[2].cables[0].number = 0) == :part_used_twice
+  expect rewired(runs => runs[4].cables[1].number = 1) == :part_used_twice
+  expect rewired(runs => runs[2].outlet.number = 0) == :part_used_twice
+}
+
+test "every joint has to match" {
+  expect on_site(`"inlet": "NBR20", "amps": 9`, `"inlet": "CEE32", "amps": 9`) == :wrong_connector
+  expect on_site(`"CEE32", "socket": "CEE32"`, `"NBR20", "socket": "NBR20"`) == :wrong_connector
+  expect rewired(runs => runs[1].cables.clear()) == :wrong_connector
+  expect rewired(runs => {
+    runs[4].cables[1] = runs[0].cables[1]
+    runs[0].cables[1] = Cable { stock: long, number: 2 }
+  }) == :wrong_connector
+}
+
+test "a run may be exactly long enough" {
+  expect on_site(`"slack_meters": 2`, `"slack_meters": 3`) is none
+  expect on_site(`"slack_meters": 2`, `"slack_meters": 3.01`) == :too_short
+}
+
+test "a cable, an outlet, a box and a phase may each be exactly at the limit" {
+  expect on_site(`"meters": 10, "amps": 10`, `"meters": 10, "amps": 7.5`) is none
+  expect on_site(`"meters": 10, "amps": 10`, `"meters": 10, "amps": 7.49`) == :overloaded_run
+  expect on_site(`"amps": 32 }]`, `"amps": 12.5 }]`) is none
+  expect on_site(`"amps": 32 }]`, `"amps": 12.49 }]`) == :overloaded_run
+  expect on_site(`"inlet": "CEE32", "amps": 32`, `"inlet": "CEE32", "amps": 12.5`) is none
+  expect on_site(`"inlet": "CEE32", "amps": 32`, `"inlet": "CEE32", "amps": 12.49`)
+    == :overloaded_run
+  expect on_site(`"phase_amps": 40`, `"phase_amps": 12.5`) is none
+  expect on_site(`"phase_amps": 40`, `"phase_amps": 12.49`) == :overloaded_generator
+}
+
+test "a thin cable in the middle of a run limits all of it" {
+  expect rewired(runs => {
+    runs[4].cables[1] = Cable { stock: short, number: 2 }
+    runs[5].cables[0] = Cable { stock: long, number: 2 }
+  }) == :overloaded_run
+}
+
+test "no part of the backup may share a generator with the main vocals" {
+  expect on_site(`"amps": 3.5`, `"amps": 3.5, "role": "main_vocals"`) is none
+  expect on_site(`"amps": 3.5`, `"amps": 3.5, "role": "backup_vocals"`) == :shared_vocals
+}
+
+test "the electrician's other limits are kept" {
+  expect with_limit(`"max_phase_gap_amps": 1`) is none
+  expect with_limit(`"max_phase_gap_amps": 0.99`) == :phase_gap
+  expect with_limit(`"max_path_meters": 100`) is none
+  expect with_limit(`"max_path_meters": 99.99`) == :cable_limit
+  expect with_limit(`"max_cables_per_run": 2`) is none
+  expect with_limit(`"max_cables_per_run": 1`) == :cable_limit
+}
