@@ -1,0 +1,116 @@
+// Chooses the cables for one run, from what's left of the stock.
+import ./site { Connector, Site }
+
+// Costs are in centimeters of cable. Each piece costs 5 m more, so one long cable beats two joined.
+pub const cost_per_cable = 500
+
+// A large stock has too many combinations to try, so the best of the first ones is taken.
+const max_steps = 500
+
+pub data Request { from: Connector, to: Connector, min_length: Int, max_length: Int, load: Int }
+
+// `cables` are places in the site's stock, from the outlet on.
+pub data Chain { cables: List<Size>, length: Int }
+
+pub fn Chain.cost(self) -> Int { @length + cost_per_cable * @cables.size }
+
+// A kind of cable that can carry the load.
+data Usable { stock: Size, plug: Size, socket: Size, length: Int, rating: Int, left: Int }
+
+type Search {
+  request: Request,
+  max_cables: Int,
+  usable: List<Usable>,  // longest first
+  adapters_needed: List<Int?>,
+  chain: Chain = Chain { cables: [], length: 0 },
+  best: Chain? = none,
+  steps: Int = 0,
+}
+
+// For each connector, the fewest adapters that lead from it to `goal`, or none if none do.
+fn adapters_needed(usable: [Usable], connector_count: Size, goal: Size) -> List<Int?> {
+  var needed = List<Int?>.filled(connector_count, none), count = 0
+  needed[goal] = 0
+  while needed.has(count) {
+    for cable in usable {
+      if needed[cable.socket] == count and needed[cable.plug] is none {
+        needed[cable.plug] = count + 1
+      }
+    }
+
+    count += 1
+  }
+
+  needed
+}
+
+// Tries each way to finish the chain, which now ends in `socket`. The order of plain extensions
+// makes no difference, so only those from `first_extension` on are tried.
+fn Search.extend(edit self, socket: Size, first_extension: Size) {
+  adapters = @adapters_needed[socket] else return
+  missing = max(@request.min_length - @chain.length, 0)
+  if missing == 0 and adapters == 0 and not @chain.cables.is_empty() {
+    if @best is none or (@best is some(best) and @chain.cost() < best.cost()) { @best = @chain }
+    return
+  }
+
+  more = max(max(adapters, 1), missing.ceil_div(@usable[0].length))
+  if @chain.cables.size + more > @max_cables or @steps == max_steps { return }
+  if @best is some(best) and @chain.cost() + missing + more * cost_per_cable >= best.cost() {
+    return
+  }
+
+  @steps += 1
+  for place in 0..@usable.size {
+    cable = @usable[place]
+    is_extension = cable.plug == cable.socket
+    if cable.plug != socket or cable.left == 0 or (is_extension and place < first_extension) {
+      continue
+    }
+
+    if @chain.length + cable.length > @request.max_length { continue }
+
+    // Once the chain is long enough, a cable is only worth adding if it leads toward the inlet.
+    if missing == 0 and adapters > 0 and @adapters_needed[cable.socket] != adapters - 1 { continue }
+
+    @usable[place].left -= 1
+    @chain.cables.push(cable.stock)
+    @chain.length += cable.length
+    @extend(cable.socket, if is_extension { place } else { 0 })
+    @chain.length -= cable.length
+    _ = @chain.cables.pop()
+    @usable[place].left += 1
+  }
+}
+
+// Returns the cheapest chain that it finds. `left` says how many of each kind may be used.
+pub fn find(site: Site, left: [Int], request: Request) -> Chain? {
+  var usable = List<Usable>()
+  for place, stock in site.stock {
+    if left[place] == 0 or stock.plug.is_three_phase != request.to.is_three_phase { continue }
+    if site.limits.allowed(stock.rating) < request.load { continue }
+    usable.push(Usable {
+      stock: place,
+      plug: stock.plug.id,
+      socket: stock.socket.id,
+      length: stock.length,
+      rating: stock.rating,
+      left: left[place],
+    })
+  }
+
+  if usable.is_empty() or request.min_length > request.max_length { return none }
+  if usable.sum(cable => cable.length * cable.left) < request.min_length { return none }
+
+  // Of two cables that are as long, the thinner goes first, which saves the other for a heavy load.
+  usable.sort_by(cable => (-cable.length, cable.rating))
+  var search = Search {
+    request,
+    max_cables: site.limits.max_cables_per_run else Int.max_value(),
+    adapters_needed: adapters_needed(usable, site.connector_names.size, request.to.id),
+    usable,
+  }
+
+  search.extend(request.from.id, 0)
+  take search.best
+}

@@ -1,0 +1,96 @@
+import ./site { Limits, Stock }
+
+type ConnectorId = Int where 0 <= it < 3
+type Meters = Int where 1 <= it <= 30
+type Few = Int where 0 <= it <= 2
+data Offer { plug: ConnectorId, socket: ConnectorId, meters: Meters, amps: Meters, count: Few }
+
+fn connector(id: Size) -> Connector { Connector { id, is_three_phase: false } }
+
+fn extension(meters: Meters, amps: Meters = 10, count: Few = 2) -> Offer {
+  Offer { plug: 0, socket: 0, meters, amps, count }
+}
+
+fn adapter(plug: ConnectorId, socket: ConnectorId) -> Offer {
+  Offer { plug, socket, meters: 1, amps: 10, count: 2 }
+}
+
+fn site_of(offers: [Offer]) -> Site {
+  stock = offers.map(offer => Stock {
+    name: "cable",
+    plug: connector(offer.plug),
+    socket: connector(offer.socket),
+    length: offer.meters * 100,
+    rating: offer.amps * 100,
+    count: offer.count,
+  })
+
+  Site {
+    connector_names: ["a", "b", "c"],
+    units: [],
+    stock,
+    limits: Limits { load_percent: 100, slack: 0 },
+  }
+}
+
+fn request(meters: Int, to: Size = 0, amps: Int = 5) -> Request {
+  Request {
+    from: connector(0),
+    to: connector(to),
+    min_length: meters * 100,
+    max_length: 100_000,
+    load: amps * 100,
+  }
+}
+
+fn chosen(site: Site, wanted: Request) -> List<Size>? {
+  find(site, site.stock.map(stock => Int(stock.count)), wanted)?.cables
+}
+
+test "the shortest cable that reaches is taken, and cables are joined if that's cheaper" {
+  site = site_of([extension(5), extension(30), extension(12)])
+  expect chosen(site, request(0)) == [0]
+  expect chosen(site, request(10)) == [2]
+  expect chosen(site, request(17)) == [2, 0]
+  expect chosen(site, request(94)) == [1, 1, 2, 2, 0, 0]
+  expect chosen(site, request(95)) is none
+}
+
+test "a heavy cable is saved for a heavy load" {
+  site = site_of([extension(10, 20), extension(10, 10)])
+  expect chosen(site, request(10, amps: 10)) == [1]
+  expect chosen(site, request(10, amps: 11)) == [0]
+  expect chosen(site, request(10, amps: 21)) is none
+}
+
+test "adapters go in the order that fits" {
+  site = site_of([adapter(1, 0), adapter(1, 2), adapter(0, 1), extension(20)])
+  expect chosen(site, request(21, to: 2)) == [3, 2, 1]
+  expect chosen(site_of([adapter(1, 0), extension(20)]), request(5, to: 1)) is none
+}
+
+test "limits on the length and on joints are kept" {
+  var site = site_of([extension(30), extension(8)])
+  expect chosen(site, Request { ..request(20), max_length: 2900 }) is none
+  expect chosen(site, request(16)) == [1, 1]
+  site.limits.max_cables_per_run = 1
+  expect chosen(site, request(16)) == [0]
+}
+
+test "whatever is chosen fits" (
+  offers: List<Offer>,
+  meters: Meters,
+  to: ConnectorId,
+  amps: Meters,
+) {
+  cables = chosen(site_of(offers), request(meters * 2, to, amps)) else return
+  var socket = 0
+  for place in cables {
+    offer = offers[place]
+    expect offer.plug == socket and offer.amps >= amps
+    expect cables.count(other => other == place) <= offer.count
+    socket = offer.socket
+  }
+
+  expect socket == to and cables.sum(place => offers[place].meters) >= meters * 2
+}
