@@ -1,0 +1,243 @@
+// A wiring that the search is still changing. It keeps running totals, so that trying an outlet
+// only takes a walk up to the generator. A box may be unplugged with its branch still attached.
+import ./cabling { Chain }
+import ./site { Bank, Phase, Site, Unit }
+import ./wiring { Cable, Outlet, Run }
+
+// Costs are in centimeters of cable, for each hundredth of an amp between a generator's busiest and
+// idlest phases. So an amp of balance is worth 25 m, and far more beyond the electrician's limit.
+const cost_of_gap = 25
+const cost_of_excess_gap = 2000
+
+// What a unit and its branch ask of the supply. A single-phase unit's current is all in `amps[0]`.
+data Demand { amps: [Int; 3] = [0; 3], main_vocals: Int = 0, backup_vocals: Int = 0 }
+
+fn Demand.of(unit: Unit) -> Demand {
+  :equipment(draw, role) = unit.kind else return Demand {}
+  others: Int = if unit.inlet?.is_three_phase == true { draw } else { 0 }
+  Demand {
+    amps: [draw, others, others],
+    main_vocals: if role == :main_vocals { 1 } else { 0 },
+    backup_vocals: if role == :backup_vocals { 1 } else { 0 },
+  }
+}
+
+fn Demand.peak(self) -> Int { max(@amps[0], max(@amps[1], @amps[2])) }
+
+// Returns the demand as the unit that has the outlet sees it.
+fn Demand.through(self, outlet_phase: Phase?) -> Demand {
+  phase = outlet_phase else return self
+  var amps = [0; 3]
+  amps[phase] = @amps[0]
+  Demand { ..self, amps }
+}
+
+fn Demand.plus(self, other: Demand, times: Int = 1) -> Demand {
+  Demand {
+    amps: [
+      @amps[0] + other.amps[0] * times,
+      @amps[1] + other.amps[1] * times,
+      @amps[2] + other.amps[2] * times,
+    ],
+    main_vocals: @main_vocals + other.main_vocals * times,
+    backup_vocals: @backup_vocals + other.backup_vocals * times,
+  }
+}
+
+// Returns the difference between a unit's busiest and idlest phases.
+fn Demand.gap(self, unit: Unit) -> Int {
+  phases = if unit.kind is :generator(_, count) {
+    count
+  } else if unit.inlet?.is_three_phase == true {
+    3
+  } else {
+    1
+  }
+
+  var lowest = @amps[0]
+  for phase in 1..phases { lowest = min(lowest, @amps[phase]) }
+  @peak() - lowest
+}
+
+fn excess(site: Site, gap: Int) -> Int { max(gap - (site.limits.max_phase_gap else gap), 0) }
+
+fn gap_cost(site: Site, gap: Int) -> Int {
+  gap * cost_of_gap + excess(site, gap) * cost_of_excess_gap
+}
+
+// `limit` is the most that the run may carry on each phase.
+type Feed { source: Size, bank: Size, phase: Phase?, chain: Chain, limit: Int }
+type Node { feed: Feed?, demand: Demand, free_outlets: List<Int> }
+
+// `nodes` has an item for each of the site's units, and `cables_left` for each kind of cable.
+pub type Draft { nodes: List<Node>, pub readonly cables_left: List<Int> }
+
+pub fn Draft.new(site: Site) -> Draft {
+  nodes = site.units.map(unit => Node {
+    feed: none,
+    demand: Demand.of(unit),
+    free_outlets: unit.banks.map(bank => Int(bank.count)),
+  })
+
+  Draft { nodes, cables_left: site.stock.map(stock => Int(stock.count)) }
+}
+
+pub fn Draft.source(self, unit: Size) -> Size? { @nodes[unit].feed?.source }
+pub fn Draft.load(self, unit: Size) -> Int { @nodes[unit].demand.peak() }
+
+// Returns the generator that feeds a unit, or else the unplugged unit at the top of its branch.
+pub fn Draft.root(self, unit: Size) -> Size {
+  var top = unit
+  while @source(top) is some(above) { top = above }
+  top
+}
+
+pub fn Draft.is_live(self, site: Site, unit: Size) -> Bool {
+  site.units[@root(unit)].kind is :generator(_, _)
+}
+
+// Returns the length of the cable between a unit and its root.
+pub fn Draft.path_length(self, unit: Size) -> Int {
+  feed = @nodes[unit].feed else return 0
+  feed.chain.length + @path_length(feed.source)
+}
+
+// Returns the most that an outlet may pass to a unit, whatever the cables.
+pub fn outlet_limit(site: Site, bank: Bank, unit: Size) -> Int {
+  limit = site.limits.allowed(bank.rating)
+  if site.units[unit].kind is :box(rating) {
+    min(limit, site.limits.allowed(rating))
+  } else {
+    limit
+  }
+}
+
+// Why a unit can't be plugged into an outlet.
+pub type Obstacle = no_outlet | other_vocals | overload
+
+// `open` has what the change in balance would cost.
+pub type Access = open(Int) | blocked(Obstacle)
+
+// Says whether an unplugged unit could be plugged into a bank, given the cables.
+pub fn Draft.access(self, site: Site, unit: Size, source: Size, bank: Size) -> Access {
+  outlets = site.units[source].banks[bank]
+  if @nodes[source].free_outlets[bank] == 0 { return :blocked(:no_outlet) }
+  if site.units[unit].inlet?.is_three_phase != outlets.connector.is_three_phase {
+    return :blocked(:no_outlet)
+  }
+
+  var added = @nodes[unit].demand.through(outlets.phase), top = source
+  var is_overloaded = added.peak() > outlet_limit(site, outlets, unit)
+  while @nodes[top].feed is some(feed) {
+    if @nodes[top].demand.plus(added).peak() > feed.limit { is_overloaded = true }
+    added = added.through(feed.phase)
+    top = feed.source
+  }
+
+  root = site.units[top]
+  before = @nodes[top].demand
+  after = before.plus(added)
+  if after.main_vocals > 0 and after.backup_vocals > 0 { return :blocked(:other_vocals) }
+  (:generator(rating, _) | :box(rating)) = root.kind else panic("equipment has no outlets")
+  if is_overloaded or after.peak() > site.limits.allowed(rating) { return :blocked(:overload) }
+
+  :open(gap_cost(site, after.gap(root)) - gap_cost(site, before.gap(root)))
+}
+
+// Takes a plugged unit's outlet, cables and current from the supply, or with -1 gives them back.
+fn Draft.account(edit self, unit: Size, feed: Feed, times: Int) {
+  @nodes[feed.source].free_outlets[feed.bank] -= times
+  for stock in feed.chain.cables { @cables_left[stock] -= times }
+
+  var added = @nodes[unit].demand.through(feed.phase), at = feed.source
+  loop {
+    @nodes[at].demand = @nodes[at].demand.plus(added, times)
+    above = @nodes[at].feed else return
+    added = added.through(above.phase)
+    at = above.source
+  }
+}
+
+pub fn Draft.plug(edit self, site: Site, unit: Size, source: Size, bank: Size, take chain: Chain) {
+  require @source(unit) is none and @root(source) != unit
+
+  outlets = site.units[source].banks[bank]
+  var limit = outlet_limit(site, outlets, unit)
+  for stock in chain.cables {
+    limit = min(limit, site.limits.allowed(site.stock[stock].rating))
+  }
+
+  feed = Feed { source, bank, phase: outlets.phase, chain, limit }
+  @account(unit, feed, 1)
+  @nodes[unit].feed = feed
+}
+
+pub fn Draft.unplug(edit self, unit: Size) {
+  if @nodes[unit].feed.take() is some(feed) { @account(unit, feed, -1) }
+}
+
+pub fn Draft.uses_stock(self, unit: Size, stock: Size) -> Bool {
+  @nodes[unit].feed is some(feed) and feed.chain.cables.has(stock)
+}
+
+pub fn Draft.gap(self, site: Site, generator: Size) -> Int {
+  @nodes[generator].demand.gap(site.units[generator])
+}
+
+// Lower is better, and an earlier field counts for more than any later one.
+pub data Score { unpowered: Int, excess_gap: Int, cost: Int }
+
+pub Score is Ordered
+
+pub fn Draft.score(self, site: Site) -> Score {
+  var score = Score { unpowered: 0, excess_gap: 0, cost: 0 }
+  for place, node in @nodes {
+    if node.feed is some(feed) { score.cost += feed.chain.cost() }
+    match site.units[place].kind {
+      :generator(_, _) => {
+        score.excess_gap += excess(site, @gap(site, place))
+        score.cost += gap_cost(site, @gap(site, place))
+      }
+      :box(_) => {}
+      :equipment(_, _) => if not @is_live(site, place) { score.unpowered += 1 }
+    }
+  }
+
+  score
+}
+
+// Adds the runs below a unit, branch by branch, and gives each its own outlet and cables.
+fn Draft.add_runs(
+  self,
+  source: Size,
+  upstream: Size?,
+  edit runs: List<Run>,
+  edit cables_used: List<Size>,
+) {
+  for bank in 0..@nodes[source].free_outlets.size {
+    var number: Size = 0
+    for target, node in @nodes {
+      feed = node.feed else continue
+      if feed.source != source or feed.bank != bank { continue }
+
+      var cables = List<Cable>()
+      for stock in feed.chain.cables {
+        cables.push(Cable { stock, number: cables_used[stock] })
+        cables_used[stock] += 1
+      }
+
+      runs.push(Run { source, outlet: Outlet { bank, number }, cables, target, upstream })
+      number += 1
+      @add_runs(target, runs.size - 1, edit runs, edit cables_used)
+    }
+  }
+}
+
+pub fn Draft.runs(self, site: Site) -> List<Run> {
+  var runs = List<Run>(), cables_used = List<Size>.filled(site.stock.size, 0)
+  for place, unit in site.units {
+    if unit.kind is :generator(_, _) { @add_runs(place, none, edit runs, edit cables_used) }
+  }
+
+  runs
+}
