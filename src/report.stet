@@ -1,0 +1,148 @@
+// Writes a plan out for the crew: what to lay, what each branch carries, and what a failure costs.
+import decimal
+import unicode
+import ./outage
+import ./plan { Plan }
+import ./site { Site, amps_text, meters_text }
+import ./wiring { Cable, Run }
+
+fn summary(plan: Plan) -> Text {
+  cables = plan.runs.sum(run => run.cables.size).with_noun("cable", "cables")
+  length = meters_text(plan.runs.sum(run => wiring.length(plan.site, run)))
+  var text = "POWER PLAN: {plan.runs.size.with_noun("run", "runs")}, {cables}, {length}\n"
+  if not plan.site.has_role(:main_vocals) {
+    text += "WARNING: no equipment is marked as main vocals.\n"
+  }
+
+  if not plan.site.has_role(:backup_vocals) {
+    text += "WARNING: no equipment is marked as backup vocals.\n"
+  }
+
+  text
+}
+
+// A unit's outlets are numbered from 1, in the order that the crew entered them.
+fn outlet_label(site: Site, run: Run) -> Text {
+  banks = site.units[run.source].banks
+  bank = banks[run.outlet.bank]
+  number = banks[..run.outlet.bank].sum(earlier => earlier.count) + run.outlet.number + 1
+  phase = if bank.phase is some(only) { " L{only + 1}" } else { "" }
+  "{number}: {site.connector_names[bank.connector.id]}{phase}"
+}
+
+fn cable_label(site: Site, cable: Cable) -> Text {
+  stock = site.stock[cable.stock]
+  "{stock.name} #{cable.number + 1} ({meters_text(stock.length)})"
+}
+
+fn laying_list(plan: Plan) -> Text {
+  site = plan.site
+  var rows: List<List<Text>> = [["From", "Outlet", "To", "Needs", "Cables, from the outlet on"]]
+  for run in plan.runs {
+    rows.push([
+      site.units[run.source].name,
+      outlet_label(site, run),
+      site.units[run.target].name,
+      meters_text(site.needed_length(run.source, run.target)),
+      run.cables.map(cable => cable_label(site, cable)).join(" + "),
+    ])
+  }
+
+  "CABLE LAYING LIST\n" + unicode.format_table(rows, [:left, :left, :left, :right])
+}
+
+fn list_or_none(names: [Text]) -> Text {
+  if names.is_empty() { "none" } else { names.join(", ") }
+}
+
+fn leftovers(plan: Plan) -> Text {
+  var cables = List<Text>(), units = List<Text>()
+  for place, stock in plan.site.stock {
+    left = stock.count - plan.runs.sum(run => run.cables.count(cable => cable.stock == place))
+    if left > 0 { cables.push("{left} x {stock.name}") }
+  }
+
+  for place, unit in plan.site.units {
+    if not plan.runs.any(run => run.source == place or run.target == place) {
+      units.push(unit.name)
+    }
+  }
+
+  "Spare cables: {list_or_none(cables)}\nUnused generators and boxes: {list_or_none(units)}\n"
+}
+
+// A load is none on a phase that the branch doesn't have.
+fn load_row(label: Text, loads: [Int?], limit: Int) -> List<Text> {
+  peak = loads.filter_map(load => load).max() else panic("a branch has a phase")
+
+  // A limit is 0 only for a rating below 1 A at a tiny share, and then the load is 0 too.
+  use = if peak == 0 { 0 } else { (peak * 100).ceil_div(limit) }
+  var row =
+    [label] + loads.map(load => if load is some(amps) { decimal.text(amps, 2) } else { "-" })
+  row + [decimal.text(limit, 2), "{use}%"]
+}
+
+fn depth(runs: [Run], at: Size) -> Size {
+  if runs[at].upstream is some(above) { depth(runs, above) + 1 } else { 1 }
+}
+
+fn branch_row(checked: Plan, at: Size) -> List<Text> {
+  run = checked.runs[at]
+  only = wiring.phase(checked.site, checked.runs, at)
+  loads = List<Int?>.filled_by(3, on => {
+    if only is none or only == on {
+      wiring.run_load(checked.site, checked.runs, at, on)
+    } else {
+      none
+    }
+  })
+
+  label = "  ".repeat(depth(checked.runs, at)) + checked.site.units[run.target].name
+  load_row(label, loads, plan.run_limit(checked.site, run))
+}
+
+fn load_table(plan: Plan) -> Text {
+  site = plan.site
+  var rows: List<List<Text>> = [["Branch", "L1", "L2", "L3", "Limit", "Used", "Phase gap"]]
+  for place, unit in site.units {
+    :generator(rating, phases) = unit.kind else continue
+    loads = List<Int?>.filled_by(3, on => {
+      if on < phases { wiring.generator_load(site, plan.runs, place, on) } else { none }
+    })
+
+    var row = load_row(unit.name, loads, site.limits.allowed(rating))
+    present = loads.filter_map(load => load).sorted()
+    if phases > 1 { row.push(decimal.text(present[phases - 1] - present[0], 2)) }
+    rows.push(row)
+    for at in 0..plan.runs.size {
+      if wiring.generator(plan.runs, at) == place { rows.push(branch_row(plan, at)) }
+    }
+  }
+
+  "LOADS IN AMPS (a limit is {site.limits.load_percent}% of the branch's lowest rating)\n"
+    + unicode.format_table(rows, [:left, :right, :right, :right, :right, :right, :right])
+}
+
+table singers(has_main: Bool, has_backup: Bool) -> Str {
+  true  | true  => "heard on both vocal systems"
+  true  | false => "heard on the main vocals"
+  false | true  => "heard on the backup vocals"
+  false | false => "NOT HEARD"
+}
+
+fn outages(plan: Plan) -> Text {
+  var text = "IF A GENERATOR STOPS\n"
+  for place, unit in plan.site.units {
+    if unit.kind is not :generator(_, _) { continue }
+    stop = outage.of(plan, place)
+    text += "{unit.name}: the singers are {singers(stop.has_main_vocals, stop.has_backup_vocals)}.\n"
+    if stop.silent.is_empty() { text += "  Nothing falls silent.\n" }
+    for silent in stop.silent { text += "  Silent: {plan.site.units[silent].name}\n" }
+  }
+
+  text
+}
+
+pub fn write(plan: Plan) -> Text {
+  [summary(plan), laying_list(plan), leftovers(plan), load_table(plan), outages(plan)].join("\n")
+}

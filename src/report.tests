@@ -1,0 +1,62 @@
+import ./samples { corner, corner_runs, corner_with }
+
+fn report_for(site: Site) -> Text { write(plan.check(site, corner_runs())) }
+
+test "the whole report" {
+  expect report_for(corner()) == """
+    POWER PLAN: 6 runs, 8 cables, 155 m
+
+    CABLE LAYING LIST
+    From        Outlet       To            Needs  Cables, from the outlet on
+    Truck       1: CEE32     Corner box     47 m  Trunk #1 (25 m) + Trunk #2 (25 m)
+    Corner box  1: NBR20 L1  Lead vocals     7 m  Short #1 (10 m)
+    Corner box  2: NBR20 L1  Cavaquinho      9 m  Short #2 (10 m)
+    Corner box  3: NBR20 L2  Subwoofer      17 m  Long #1 (25 m)
+    Corner box  5: NBR20 L3  Far speakers   32 m  Long #2 (25 m) + Long #3 (25 m)
+    Portable    1: NBR20 L1  Spare vocals    7 m  Short #3 (10 m)
+
+    Spare cables: none
+    Unused generators and boxes: none
+
+    LOADS IN AMPS (a limit is 80% of the branch's lowest rating)
+    Branch              L1     L2    L3  Limit  Used  Phase gap
+    Truck             9.50  10.00  9.00  32.00   32%       1.00
+      Corner box      9.50  10.00  9.00  25.60   40%
+        Lead vocals   6.00      -     -   8.00   75%
+        Cavaquinho    3.50      -     -   8.00   44%
+        Subwoofer        -  10.00     -  16.00   63%
+        Far speakers     -      -  9.00  16.00   57%
+    Portable          4.00      -     -  16.00   25%
+      Spare vocals    4.00      -     -   8.00   50%
+
+    IF A GENERATOR STOPS
+    Truck: the singers are heard on the backup vocals.
+      Silent: Lead vocals
+      Silent: Cavaquinho
+      Silent: Subwoofer
+      Silent: Far speakers
+    Portable: the singers are heard on the main vocals.
+      Silent: Spare vocals
+
+    """
+}
+
+test "a missing vocal system is warned of" {
+  text = report_for(corner_with("backup_vocals", "other"))
+  expect text.lines()[1] == "WARNING: no equipment is marked as backup vocals."
+  expect text.contains("Truck: the singers are NOT HEARD.\n")
+  expect report_for(corner_with("main_vocals", "other")).lines()[1]
+    == "WARNING: no equipment is marked as main vocals."
+}
+
+test "what isn't needed is listed" {
+  var site = corner_with(`"amps": 32, "count": 2`, `"amps": 32, "count": 5`)
+  var extra = copy site.units[0]
+  extra.name = "Reserve"
+  site.units.push(extra)
+  text = report_for(site)
+  expect text.contains("Spare cables: 3 x Trunk\nUnused generators and boxes: Reserve\n")
+  expect text.ends_with(
+    "Reserve: the singers are heard on both vocal systems.\n  Nothing falls silent.\n"
+  )
+}
