@@ -184,22 +184,27 @@ pub fn Draft.gap(self, site: Site, generator: Size) -> Int {
   @nodes[generator].demand.gap(site.units[generator])
 }
 
+pub fn Draft.unpowered(self, site: Site) -> List<Size> {
+  var units = List<Size>()
+  for place, unit in site.units {
+    if unit.kind is :equipment(_, _) and not @is_live(site, place) { units.push(place) }
+  }
+
+  units
+}
+
 // Lower is better, and an earlier field counts for more than any later one.
 pub data Score { unpowered: Int, excess_gap: Int, cost: Int }
 
 pub Score is Ordered
 
 pub fn Draft.score(self, site: Site) -> Score {
-  var score = Score { unpowered: 0, excess_gap: 0, cost: 0 }
+  var score = Score { unpowered: @unpowered(site).size, excess_gap: 0, cost: 0 }
   for place, node in @nodes {
     if node.feed is some(feed) { score.cost += feed.chain.cost() }
-    match site.units[place].kind {
-      :generator(_, _) => {
-        score.excess_gap += excess(site, @gap(site, place))
-        score.cost += gap_cost(site, @gap(site, place))
-      }
-      :box(_) => {}
-      :equipment(_, _) => if not @is_live(site, place) { score.unpowered += 1 }
+    if site.units[place].kind is :generator(_, _) {
+      score.excess_gap += excess(site, @gap(site, place))
+      score.cost += gap_cost(site, @gap(site, place))
     }
   }
 

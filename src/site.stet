@@ -65,6 +65,7 @@ pub data Site {
 }
 
 pub fn Unit.has_role(self, role: Role) -> Bool { @kind is :equipment(_, own) and own == role }
+pub fn Unit.is_vocal(self) -> Bool { @has_role(:main_vocals) or @has_role(:backup_vocals) }
 pub fn Site.has_role(self, role: Role) -> Bool { @units.any(unit => unit.has_role(role)) }
 
 // Returns the most that the electrician allows on something with this rating.
