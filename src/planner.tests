@@ -1,0 +1,69 @@
+import ./samples { corner, corner_with, portable }
+
+test "the example gets a plan" { expect make_plan(corner()).runs.size == 6 }
+
+test "one generator can't serve both vocal systems" {
+  var site = corner()
+  _ = site.units.remove(portable)
+  expect make_plan(site) fails :impossible(["The main and backup vocals need two generators."])
+}
+
+test "too much load in all" {
+  expect make_plan(corner_with(`"phase_amps": 40`, `"phase_amps": 5`)) fails :impossible([
+    "Over all phases, the equipment draws 32.5 A, and the generators may give 28 A.",
+  ])
+}
+
+test "equipment that no outlet or cable can carry" {
+  expect make_plan(corner_with("3.5", "16.01")) fails :impossible([
+    "Cavaquinho: no single-phase outlet may carry its 16.01 A.",
+  ])
+  expect make_plan(
+    corner_with(`"meters": 25, "amps": 20`, `"meters": 25, "amps": 12`)
+  ) fails :impossible(["Subwoofer: no cable that ends in NBR20 may carry its 10 A."])
+}
+
+test "too little cable" {
+  expect make_plan(corner_with("[75, 0]", "[175, 0]")) fails :not_found([
+    "Far speakers is left out: the nearest outlet with room is on Corner box, and the cables left make no suitable run of 132 m.",
+  ])
+}
+
+test "a box that no cable reaches" {
+  _ = make_plan(corner_with("[45, 0]", "[49, 0]")) catch e {
+    :not_found(reasons) = e else panic("it takes a search to see this")
+    expect reasons.size == 5 and reasons[4] == "Corner box isn't connected."
+    expect reasons[..4].all(
+      reason => reason.ends_with("no outlet of its kind is free and has power.")
+    )
+    return
+  }
+
+  expect false
+}
+
+test "no room on any phase" {
+  var site = corner_with(`"phase_amps": 40`, `"phase_amps": 12`)
+  site.units[portable].kind = :generator(1200, 1)
+  expect make_plan(site) fails :not_found([
+    "Subwoofer is left out: its 10 A would overload each outlet that it could use, or something upstream.",
+  ])
+}
+
+test "a second generator that can't serve the backup" {
+  var site = corner()
+  site.units[portable].banks.clear()
+  _ = make_plan(site) catch e {
+    :not_found([reason]) = e else panic("only one system is left out")
+    expect reason.ends_with("each free outlet depends on a generator of the other vocal system.")
+    return
+  }
+
+  expect false
+}
+
+test "phases that can't be brought close enough" {
+  expect make_plan(corner_with(`"slack`, `"max_phase_gap_amps": 0.5, "slack`)) fails :not_found([
+    "Truck has 1 A between its phases, and the limit is 0.5 A.",
+  ])
+}
