@@ -77,6 +77,13 @@ fn why_left_out(site: Site, draft: Draft, unit: Size) -> Text {
     }
   }
 
+  if site.limits.max_path is some(most) and not with_room.is_empty() {
+    with_room.retain(source => draft.path_length(source) + site.needed_length(source, unit) <= most)
+    if with_room.is_empty() {
+      return "each outlet with room would put it over {meters_text(most)} of cable from its generator"
+    }
+  }
+
   if with_room.min_by(source => site.needed_length(source, unit)) is some(nearest) {
     needed = meters_text(site.needed_length(nearest, unit))
     return "the nearest outlet with room is on {site.units[nearest].name}, and the cables left make no suitable run of {needed}"

@@ -67,3 +67,9 @@ test "phases that can't be brought close enough" {
     "Truck has 1 A between its phases, and the limit is 0.5 A.",
   ])
 }
+
+test "too far from a generator" {
+  expect make_plan(corner_with(`"slack`, `"max_path_meters": 80, "slack`)) fails :not_found([
+    "Far speakers is left out: each outlet with room would put it over 80 m of cable from its generator.",
+  ])
+}
