@@ -36,6 +36,29 @@ pub fn check(site: Site, runs: [Run]) -> Plan {
   Plan { site, runs }
 }
 
+// Whatever its phase and the electrician's share, no equipment is fed through a cable that's too
+// thin for it, however far upstream. This would fail if the sums ever left a load out.
+pub proof fn no_cable_is_too_thin(plan: Plan, at: Size, through: Size, draw: Int) {
+  require at < plan.runs.size and through < plan.runs.size
+  require wiring.is_downstream(plan.runs, at, through)
+  require plan.site.units.get(plan.runs[at].target) is some(unit)
+    and unit.kind is :equipment(amps, _)
+    and amps == draw
+  claim every cable in plan.runs[through].cables {
+    plan.site.stock.get(cable.stock) is some(stock) and draw <= stock.rating
+  }
+
+  on = wiring.phase_of(plan.site, plan.runs, at) else 0
+  prove wiring.draw_of(plan.site, plan.runs, at, on) == draw
+  prove range_list(0, plan.runs.size)[at] == at
+  prove draw <= wiring.run_load_of(plan.site, plan.runs, through, on)
+  prove safety.can_carry(
+    plan.site,
+    plan.runs[through],
+    wiring.run_load_of(plan.site, plan.runs, through, on),
+  )
+}
+
 fn is_connected(site: Site, runs: [Run], at: Size) -> Bool {
   require at < runs.size
   claim result == safety.is_connected(site, runs, at)
