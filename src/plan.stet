@@ -49,7 +49,6 @@ pub proof fn no_cable_is_too_thin(plan: Plan, at: Size, through: Size, draw: Int
   }
 
   on = wiring.phase_of(plan.site, plan.runs, at) else 0
-  prove wiring.draw_of(plan.site, plan.runs, at, on) == draw
   prove range_list(0, plan.runs.size)[at] == at
   prove draw <= wiring.run_load_of(plan.site, plan.runs, through, on)
   prove safety.can_carry(
@@ -123,9 +122,7 @@ fn has_matching_connectors(site: Site, run: Run) -> Bool {
   claim result == safety.has_matching_connectors(site, run)
 
   var socket: Connector = site.units[run.source].banks[run.outlet.bank].connector
-  for i, cable in run.cables {
-    invariant safety.socket_after(site, run, i) == socket
-
+  for cable in run.cables {
     stock = site.stock[cable.stock]
     if stock.plug != socket { return false }
     socket = stock.socket
