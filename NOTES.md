@@ -15,3 +15,15 @@
 5. The main and backup vocal systems never depend on the same generator, so whichever one stops, the singers are still heard.
 6. The electrician's other limits are kept.
 7. The printed loads, and the lists of what would fall silent, are those of the printed cable list.
+
+## Other rules that a user would notice
+- The same file and effort always give the same plan. A small change to the file may give a very different one.
+- A plan is all or nothing: if any equipment can't be powered, only the reasons are printed. "No plan is possible" is certain, and "no plan was found" isn't.
+- Load is balanced among one generator's phases, and not between generators. A generator or a box may go unused.
+- A box stays where it was entered. Every run takes at least one cable, and the search joins at most 500 in one.
+- A cable is single-phase or three-phase at both ends. Something that splits the phases is entered as a box. Boxes and cables are taken to keep L1, L2 and L3 in order.
+- A unit's outlets are numbered from 1 in the order that they were entered, and so are the cables of one kind.
+- A load may equal its limit. A limit is rounded down to 0.01 A, and the share of it that's used is rounded up to 1%.
+- A vocal system only counts as heard if all its equipment has power. Signal cables aren't considered, so a mixer that both systems need can't be described.
+- Names that differ only in case or outer spaces are the same name. Generators, boxes and equipment all need different names.
+- A file is refused for an unknown field, a number beyond 100,000, a measured way that's shorter than a straight line, or having no generator or no equipment. `SITE` may be `-`, for standard input.
