@@ -1,6 +1,6 @@
 import ./samples {
-  cavaquinho, corner, corner_box, corner_runs, corner_with, far_speakers, lead_vocals, long,
-  portable, spare_vocals, subwoofer, truck,
+  corner, corner_box, corner_runs, corner_with, far_speakers, portable, spare_vocals, subwoofer,
+  truck,
 }
 
 fn by_hand(site: Site) -> Draft {

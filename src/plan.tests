@@ -1,5 +1,5 @@
-import ./samples { corner, corner_runs, corner_with, long, short, spare_vocals, truck }
-import ./wiring { Cable, Outlet }
+import ./samples { corner, corner_runs, corner_with, long, short, truck }
+import ./wiring { Cable }
 
 fn verdict(site: Site, runs: [Run]) -> BrokenRule? {
   _ = check(site, runs) catch broken { return broken }

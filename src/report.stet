@@ -3,7 +3,7 @@ import decimal
 import unicode
 import ./outage
 import ./plan { Plan }
-import ./site { Site, amps_text, meters_text }
+import ./site { Site, meters_text }
 import ./wiring { Cable, Run }
 
 fn summary(plan: Plan) -> Text {

@@ -1,7 +1,7 @@
 // Looks for a good wiring by unplugging part of a draft and plugging it in again, many times over.
 // The seeds and the number of rounds are fixed, so the same site always gets the same plan.
 import random { Rng }
-import ./draft { Draft, Score }
+import ./draft { Draft }
 import ./placing { Placer }
 import ./site { Site }
 

@@ -1,5 +1,5 @@
 import ./plan
-import ./samples { corner, corner_with }
+import ./samples { corner }
 
 test "the example needs every cable, and gets its best plan" {
   site = corner()
