@@ -34,8 +34,26 @@ pub type Kind =
   | box(rating: Centiamps)
   | equipment(draw: Centiamps, role: Role)
 
-// Anything that stands on the street. A generator has no inlet, and equipment has no outlets.
+// A three-phase outlet has all three of a supply's lines, and a single-phase one has one of them.
+fn Bank.is_wired_to(self, lines: PhaseCount) -> Bool {
+  if @phase is some(only) { return not @connector.is_three_phase and only < lines }
+  @connector.is_three_phase and lines == 3
+}
+
+// Whether a unit can have these outlets. The loads are only on the right phases if it can.
+pub fn Bank.suits(self, kind: Kind, inlet: Connector?) -> Bool {
+  match kind {
+    :generator(_, phases) => @is_wired_to(phases)
+    :box(_) if inlet?.is_three_phase == true => @is_wired_to(3)
+    // A power strip is on whichever phase it's plugged into.
+    :box(_) => not @connector.is_three_phase and @phase is none
+    :equipment(_, _) => false
+  }
+}
+
+// Anything that stands on the street.
 pub data Unit { name: Text, at: Position, kind: Kind, inlet: Connector?, banks: List<Bank> }
+  where (inlet is none) == (kind is :generator(_, _)) and banks.all(bank => bank.suits(kind, inlet))
 
 // A number of cables that are alike. The plug is the end that points to the generator.
 pub data Stock {

@@ -142,20 +142,39 @@ fn outlet_phase(
   if phases == 1 { none } else { number - 1 }
 }
 
+// Each outlet has the rating and the count that the crew entered, and is on the phase that it
+// named. If it named none, or the supply has just one line, the `where` on Unit leaves only one
+// choice.
+spec fn is_as_entered(wired: [Bank], entries: [OutletEntry]) -> Bool {
+  wired.size == entries.size and every i, entry in entries {
+    wired[i].rating == entry.amps.units
+      and wired[i].count == entry.count
+      and (wired[i].phase else 0) + 1 == (entry.phase else 1)
+  }
+}
+
 fn banks(
   entries: [OutletEntry],
   phases: PhaseCount,
   owner: Str,
   connectors: Connectors,
 ) -> List<Bank> {
-  entries.map(entry => {
+  claim if succeeds { is_as_entered(result, entries) }
+
+  var wired = List<Bank>()
+  for entry in entries {
     connector = connectors.find(entry.connector, owner)
     phase = outlet_phase(entry, connector, phases, owner)
-    Bank { connector, rating: entry.amps.units, phase, count: entry.count }
-  })
+    wired.push(Bank { connector, rating: entry.amps.units, phase, count: entry.count })
+  }
+
+  wired
 }
 
 fn GeneratorEntry.unit(self, connectors: Connectors) -> Unit {
+  claim never panics
+  claim if succeeds { is_as_entered(result.banks, @outlets) }
+
   // The only line of a small generator is its L1.
   wired = banks(@outlets, @phases, @name, connectors)
     .map(bank => if @phases == 1 { Bank { ..bank, phase: 0 } } else { bank })
@@ -169,6 +188,9 @@ fn GeneratorEntry.unit(self, connectors: Connectors) -> Unit {
 }
 
 fn BoxEntry.unit(self, connectors: Connectors) -> Unit {
+  claim never panics
+  claim if succeeds { is_as_entered(result.banks, @outlets) }
+
   inlet = connectors.find(@inlet, @name)
   Unit {
     name: @name,

@@ -101,3 +101,32 @@ test "a damaged file is read or refused, and never crashes" (position: u16, new_
     return
   }
 }
+
+// Returns the phase that's read for the one outlet of a unit, unless the file is refused.
+fn phase_read(supply: Str, connector: Str, phase: Str) -> Text {
+  outlet = `{ "connector": "C", "amps": 20 }`.replace("C", connector).replace(" }", phase + " }")
+  unit = `{ "name": "New", "at": [0, 0], ` + supply + `, "outlets": [` + outlet + "] },"
+  list = if supply.contains("inlet") { `"boxes": [` } else { `"generators": [` }
+  found = read(corner.replace(list, list + unit)) catch _ { return "refused" }
+  added = found.units.first_where(each => each.name == "New") else panic("it was entered")
+  if added.banks[0].phase is some(only) { "L{only + 1}" } else { "as supplied" }
+}
+
+// Tries an outlet with no phase, and then with 1, 2 and 3.
+fn readings(supply: Str, connector: Str) -> List<Text> {
+  phases: List<Text> = ["", `, "phase": 1`, `, "phase": 2`, `, "phase": 3`]
+  phases.map(phase => phase_read(supply, connector, phase))
+}
+
+test readings {
+  `"phase_amps": 9, "phases": 1`, "NBR20" => ["L1", "L1", "refused", "refused"]
+  `"phase_amps": 9, "phases": 2`, "NBR20" => ["refused", "L1", "L2", "refused"]
+  `"phase_amps": 9, "phases": 3`, "NBR20" => ["refused", "L1", "L2", "L3"]
+  `"inlet": "NBR20", "amps": 9`, "NBR20"  => ["as supplied", "as supplied", "refused", "refused"]
+  `"inlet": "CEE32", "amps": 9`, "NBR20"  => ["refused", "L1", "L2", "L3"]
+  `"phase_amps": 9, "phases": 1`, "CEE32" => ["refused", "refused", "refused", "refused"]
+  `"phase_amps": 9, "phases": 2`, "CEE32" => ["refused", "refused", "refused", "refused"]
+  `"phase_amps": 9, "phases": 3`, "CEE32" => ["as supplied", "refused", "refused", "refused"]
+  `"inlet": "NBR20", "amps": 9`, "CEE32"  => ["refused", "refused", "refused", "refused"]
+  `"inlet": "CEE32", "amps": 9`, "CEE32"  => ["as supplied", "refused", "refused", "refused"]
+}

@@ -1,4 +1,5 @@
 import ./samples { corner, corner_runs, corner_with, portable, truck }
+import ./site { Bank, Unit }
 
 test "a run and a generator carry everything downstream" {
   site = corner()
@@ -11,13 +12,15 @@ test "a run and a generator carry everything downstream" {
 
 test "three-phase equipment draws from every phase" {
   var site = corner()
-  site.units[2].kind = :equipment(700, :other)
+  site.units[2] = Unit { ..site.units[2], kind: :equipment(700, :other), banks: [] }
   expect [0, 1, 2].map(on => generator_load(site, corner_runs()[..1], truck, on)) == [700, 700, 700]
 }
 
 test "a single-phase box passes on the phase that it's plugged into" {
   var site = corner_with(`"connector": "CEE32"`, `"connector": "NBR20", "phase": 3`)
-  for edit bank in site.units[2].banks { bank.phase = none }
+  box = copy site.units[2]
+  banks = box.banks.map(bank => Bank { ..bank, phase: none })
+  site.units[2] = Unit { ..box, inlet: banks[0].connector, banks }
   expect [0, 1, 2].map(on => run_load(site, corner_runs(), 0, on)) == [0, 0, 2850]
 }
 
