@@ -50,6 +50,18 @@ pub spec fn depends_on(runs: [Run], at: Int, generator: Int) -> Bool {
   0 <= at < runs.size and runs[at].source == generator
 }
 
+// The one generator that a run depends on.
+pub spec fn generator_of(runs: [Run], at: Int) -> Int {
+  decreases max(at, 0)
+  claim if 0 <= at < runs.size {
+    depends_on(runs, at, result)
+      and every unit: Int { depends_on(runs, at, unit) == (unit == result) }
+  }
+
+  if upstream_of(runs, at) is some(above) { return generator_of(runs, above) }
+  if runs.get(at) is some(run) { run.source } else { 0 }
+}
+
 pub fn generator(runs: [Run], at: Size) -> Size {
   require at < runs.size
   claim every unit: Int { depends_on(runs, at, unit) == (unit == result) }
