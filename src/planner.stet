@@ -1,66 +1,14 @@
 // Makes a plan for a site, or tells the crew what's in the way.
 import ./draft { Draft }
+import ./obstacles
 import ./plan { Plan }
 import ./safety
 import ./search { Effort }
-import ./site { Site, Unit, amps_text, meters_text }
+import ./site { Site, amps_text, meters_text }
+import ./wiring { Run }
 
 // The search doesn't try every wiring, so only `impossible` means that there's none.
 pub type NoPlan = impossible(reasons: List<Text>) | not_found(reasons: List<Text>)
-
-fn equipment_obstacle(site: Site, unit: Unit) -> Text? {
-  :equipment(draw, _) = unit.kind else return none
-  inlet = unit.inlet else panic("equipment has an inlet")
-  has_outlet = site.units.any(source => source.banks.any(bank => {
-    bank.count > 0
-      and bank.connector.is_three_phase == inlet.is_three_phase
-      and site.limits.allowed(bank.rating) >= draw
-  }))
-
-  if not has_outlet {
-    supply = if inlet.is_three_phase { "three-phase" } else { "single-phase" }
-    return "{unit.name}: no {supply} outlet may carry its {amps_text(draw)}."
-  }
-
-  if site.stock.any(
-    stock => stock.count > 0 and stock.socket == inlet and site.limits.allowed(stock.rating) >= draw
-  ) {
-    return none
-  }
-
-  "{unit.name}: no cable that ends in {site.connector_names[inlet.id]} may carry its {amps_text(draw)}."
-}
-
-// Returns what rules out every wiring, as far as that can be seen without a search.
-fn certain_obstacles(site: Site) -> List<Text> {
-  var reasons = List<Text>(), generators = 0, supply = 0, demand = 0
-  for unit in site.units {
-    match unit.kind {
-      :generator(rating, phases) => {
-        generators += 1
-        supply += site.limits.allowed(rating) * phases
-      }
-      :box(_) => {}
-      :equipment(draw, _) => demand += if unit.inlet?.is_three_phase == true {
-        draw * 3
-      } else {
-        draw
-      }
-    }
-  }
-
-  if generators < 2 and site.has_role(:main_vocals) and site.has_role(:backup_vocals) {
-    reasons.push("The main and backup vocals need two generators.")
-  }
-
-  if demand > supply {
-    reasons.push(
-      "Over all phases, the equipment draws {amps_text(demand)}, and the generators may give {amps_text(supply)}."
-    )
-  }
-
-  reasons + site.units.filter_map(unit => equipment_obstacle(site, unit))
-}
 
 // Describes the obstacle at the outlets that came closest to taking the equipment.
 fn why_left_out(site: Site, draft: Draft, unit: Size) -> Text {
@@ -125,8 +73,12 @@ pub fn make_plan(site: Site, effort: Effort = 1) -> Plan {
     identical(result.site, site) and safety.is_safe(site, result.runs)
   }
 
-  obstacles = certain_obstacles(site)
-  if not obstacles.is_empty() { fail NoPlan.impossible(obstacles) }
+  claim if fails NoPlan.impossible(_) {
+    every runs: List<Run> { not safety.is_safe(site, runs) }
+  }
+
+  certain = obstacles.find(site)
+  if not certain.is_empty() { fail NoPlan.impossible(certain) }
 
   draft = search.best_draft(site, effort)
   reasons = shortcomings(site, draft)

@@ -84,7 +84,12 @@ pub data Site {
 
 pub fn Unit.has_role(self, role: Role) -> Bool { @kind is :equipment(_, own) and own == role }
 pub fn Unit.is_vocal(self) -> Bool { @has_role(:main_vocals) or @has_role(:backup_vocals) }
-pub fn Site.has_role(self, role: Role) -> Bool { @units.any(unit => unit.has_role(role)) }
+
+pub fn Site.has_role(self, role: Role) -> Bool {
+  claim result == any unit in @units { unit.kind is :equipment(_, own) and own == role }
+
+  @units.any(unit => unit.has_role(role))
+}
 
 // Returns the most that the electrician allows on something with this rating.
 pub fn Limits.allowed(self, rating: Centiamps) -> Int {
