@@ -47,6 +47,28 @@ pub proof fn missing_line_is_idle(site: Site, runs: [Run], generator: Int, on: I
   }
 }
 
+// Everything that's fed through a single-phase run is on that run's phase.
+pub proof fn other_phase_is_idle(site: Site, runs: [Run], through: Int, on: Int) {
+  require phase_of(site, runs, through) is some(only) and only != on
+  claim wiring.run_load_of(site, runs, through, on) == 0
+
+  prove every at in 0..runs.size {
+    if wiring.is_downstream(runs, at, through) { draw_of(site, runs, at, on) == 0 }
+  } by {
+    phase_is_passed_on(site, runs, at, through)
+  }
+}
+
+proof fn phase_is_passed_on(site: Site, runs: [Run], at: Int, through: Int) {
+  require wiring.is_downstream(runs, at, through) and phase_of(site, runs, through) is not none
+  decreases max(at, 0)
+  claim phase_of(site, runs, at) == phase_of(site, runs, through)
+
+  if at != through and wiring.upstream_of(runs, at) is some(above) {
+    phase_is_passed_on(site, runs, above, through)
+  }
+}
+
 // What a unit draws, over all of its phases.
 pub spec fn demand_of(unit: Unit) -> Int {
   :equipment(draw, _) = unit.kind else return 0

@@ -1,6 +1,7 @@
 // Writes a plan out for the crew: what to lay, what each branch carries, and what a failure costs.
 import decimal
 import unicode
+import ./figures { Branch }
 import ./outage
 import ./plan { Plan }
 import ./site { Site, meters_text }
@@ -58,7 +59,7 @@ fn list_or_none(names: [Text]) -> Text {
 fn leftovers(plan: Plan) -> Text {
   var cables = List<Text>(), units = List<Text>()
   for place, stock in plan.site.stock {
-    left = stock.count - plan.runs.sum(run => run.cables.count(cable => cable.stock == place))
+    left = figures.spare_cables(plan, place)
     if left > 0 { cables.push("{left} x {stock.name}") }
   }
 
@@ -71,48 +72,28 @@ fn leftovers(plan: Plan) -> Text {
   "Spare cables: {list_or_none(cables)}\nUnused generators and boxes: {list_or_none(units)}\n"
 }
 
-// A load is none on a phase that the branch doesn't have.
-fn load_row(label: Text, loads: [Int?], limit: Int) -> List<Text> {
-  peak = loads.filter_map(load => load).max() else panic("a branch has a phase")
-
-  // A limit is 0 only for a rating below 1 A at a tiny share, and then the load is 0 too.
-  use = if peak == 0 { 0 } else { (peak * 100).ceil_div(limit) }
-  var row =
-    [label] + loads.map(load => if load is some(amps) { decimal.text(amps, 2) } else { "-" })
-  row + [decimal.text(limit, 2), "{use}%"]
+fn load_row(label: Text, branch: Branch) -> List<Text> {
+  loads = branch.loads.map(load => if load is some(amps) { decimal.text(amps, 2) } else { "-" })
+  [label] + loads + [decimal.text(branch.limit, 2), "{branch.percent_used()}%"]
 }
 
 fn depth(runs: [Run], at: Size) -> Size {
   if runs[at].upstream is some(above) { depth(runs, above) + 1 } else { 1 }
 }
 
-fn branch_row(checked: Plan, at: Size) -> List<Text> {
-  run = checked.runs[at]
-  only = wiring.phase(checked.site, checked.runs, at)
-  loads = List<Int?>.filled_by(3, on => {
-    if only is none or only == on {
-      wiring.run_load(checked.site, checked.runs, at, on)
-    } else {
-      none
-    }
-  })
-
-  label = "  ".repeat(depth(checked.runs, at)) + checked.site.units[run.target].name
-  load_row(label, loads, plan.run_limit(checked.site, run))
+fn branch_row(plan: Plan, at: Size) -> List<Text> {
+  label = "  ".repeat(depth(plan.runs, at)) + plan.site.units[plan.runs[at].target].name
+  load_row(label, figures.of_run(plan, at))
 }
 
 fn load_table(plan: Plan) -> Text {
   site = plan.site
   var rows: List<List<Text>> = [["Branch", "L1", "L2", "L3", "Limit", "Used", "Phase gap"]]
   for place, unit in site.units {
-    :generator(rating, phases) = unit.kind else continue
-    loads = List<Int?>.filled_by(3, on => {
-      if on < phases { wiring.generator_load(site, plan.runs, place, on) } else { none }
-    })
-
-    var row = load_row(unit.name, loads, site.limits.allowed(rating))
-    present = loads.filter_map(load => load).sorted()
-    if phases > 1 { row.push(decimal.text(present[phases - 1] - present[0], 2)) }
+    :generator(_, phases) = unit.kind else continue
+    supply = figures.of_generator(plan, place)
+    var row = load_row(unit.name, supply)
+    if phases > 1 { row.push(decimal.text(supply.gap(), 2)) }
     rows.push(row)
     for at in 0..plan.runs.size {
       if wiring.generator(plan.runs, at) == place { rows.push(branch_row(plan, at)) }
