@@ -1,93 +1,214 @@
-"""Reads a printed plan as an electrician would, and checks it against the site's file.
+"""Reads a printed plan as an electrician would, and checks every line of it against the site's file.
 
-It's written from the rules in NOTES.md, and shares nothing with the program.
+It's written from the rules in NOTES.md and README.md, and shares nothing with the program.
 """
 import math
 import re
+from collections import Counter
+from dataclasses import dataclass, field
 from fractions import Fraction
+
+SINGERS = {
+    (True, True): "heard on both vocal systems",
+    (True, False): "heard on the main vocals",
+    (False, True): "heard on the backup vocals",
+    (False, False): "NOT HEARD",
+}
+VOCALS = ["main_vocals", "backup_vocals"]
 
 
 def exact(number):
     return Fraction(str(number))
 
 
-def rows(section, skip):
-    return [re.split(r" {2,}", line.strip()) for line in section.splitlines()[skip:]]
+def fixed(number):
+    """Writes a number with two decimal places, rounded down."""
+    return "%d.%02d" % divmod(math.floor(number * 100), 100)
+
+
+def in_meters(length):
+    return fixed(length).rstrip("0").rstrip(".") + " m"
+
+
+def counted(count, noun):
+    return f"{count} {noun}{'' if count == 1 else 's'}"
+
+
+def cells(line):
+    return re.split(r" {2,}", line.strip())
+
+
+def expect(printed, wanted):
+    assert printed == wanted, f"{printed} is printed, and not {wanted}"
+
+
+def needed_length(site, source, target):
+    way = sum(abs(exact(a) - exact(b)) for a, b in zip(source["at"], target["at"]))
+    for entry in site.get("measured", []):
+        if set(entry["between"]) == {source["name"], target["name"]}:
+            way = exact(entry["meters"])
+    return way + exact(site["limits"]["slack_meters"])
+
+
+@dataclass
+class Live:
+    """A unit that has power. `path` starts at its generator, and `load` has only its own phases."""
+    path: list
+    load: dict
+    limit: Fraction
+    meters: Fraction = 0
+    feeds: list = field(default_factory=list)
+
+    def gap(self):
+        return max(self.load.values()) - min(self.load.values())
+
+
+class Audit:
+    def __init__(self, site):
+        self.site = site
+        self.limits = site["limits"]
+        self.generators, self.boxes, self.equipment, self.stock = (
+            {entry["name"]: entry for entry in site.get(part, [])}
+            for part in ("generators", "boxes", "equipment", "cables"))
+        self.units = {**self.generators, **self.boxes, **self.equipment}
+        self.live = {
+            name: Live([name], dict.fromkeys(range(unit.get("phases", 3)), 0), self.allowed(unit["phase_amps"]))
+            for name, unit in self.generators.items()}
+        self.outlets_taken = set()
+        self.cables_taken = set()
+
+    def allowed(self, rating):
+        return exact(rating) * self.limits["load_percent"] / 100
+
+    def with_role(self, role):
+        return {name for name, unit in self.equipment.items() if unit.get("role") == role}
+
+    def laid_length(self):
+        return sum(exact(self.stock[name]["meters"]) for name, _ in self.cables_taken)
+
+    def take_outlet(self, source, label):
+        """Returns an outlet, and the generator's phases that reach it."""
+        outlets = [each for each in self.units[source]["outlets"] for _ in range(each.get("count", 1))]
+        number = int(label.split(":")[0])
+        assert 1 <= number <= len(outlets), f"{source} has no outlet {number}"
+        assert (source, number) not in self.outlets_taken, f"outlet {number} of {source} is used twice"
+        self.outlets_taken.add((source, number))
+
+        outlet, supply = outlets[number - 1], list(self.live[source].load)
+        is_three_phase = outlet["connector"] in self.site["connectors"].get("three_phase", [])
+        if is_three_phase or (source in self.boxes and len(supply) == 1):
+            expect(label, f"{number}: {outlet['connector']}")
+            return outlet, supply
+        expect(label, f"{number}: {outlet['connector']} L{outlet.get('phase', 1)}")
+        return outlet, [supply[outlet.get("phase", 1) - 1]]
+
+    def take_cable(self, label):
+        name, number, length = re.fullmatch(r"(.*) #(\d+) \((.*)\)", label).groups()
+        cable = self.stock[name]
+        assert 1 <= int(number) <= cable.get("count", 1), f"there's no {label}"
+        assert (name, int(number)) not in self.cables_taken, f"{label} is used twice"
+        self.cables_taken.add((name, int(number)))
+        expect(length, in_meters(exact(cable["meters"])))
+        return cable
+
+    def lay(self, source, outlet_label, target, needs, cable_labels):
+        assert source in self.live and target not in self.live, f"{target} isn't fed once"
+        outlet, phases = self.take_outlet(source, outlet_label)
+        cables = [self.take_cable(label) for label in cable_labels.split(" + ")]
+        sockets = [outlet["connector"]] + [cable["socket"] for cable in cables]
+        plugs = [cable["plug"] for cable in cables] + [self.units[target]["inlet"]]
+        assert sockets == plugs, f"a joint on the way to {target} doesn't match"
+        assert len(cables) <= self.limits.get("max_cables_per_run", math.inf), f"too many joints for {target}"
+
+        length = sum(exact(cable["meters"]) for cable in cables)
+        needed = needed_length(self.site, self.units[source], self.units[target])
+        assert length >= needed, f"the cables don't reach {target}"
+        expect(needs, in_meters(needed))
+
+        above = self.live[source]
+        parts = [outlet] + cables + ([self.boxes[target]] if target in self.boxes else [])
+        limit = self.allowed(min(part["amps"] for part in parts))
+        self.live[target] = Live(above.path + [target], dict.fromkeys(phases, 0), limit, above.meters + length)
+        above.feeds.append(target)
+
+    def lay_all(self, lines):
+        """Lays the cables in the printed order, and then switches the equipment on."""
+        expect(lines[0], "CABLE LAYING LIST")
+        expect(cells(lines[1]), ["From", "Outlet", "To", "Needs", "Cables, from the outlet on"])
+        for line in lines[2:]:
+            self.lay(*cells(line))
+
+        for name, unit in self.equipment.items():
+            assert name in self.live, f"{name} has no power"
+            for above in self.live[name].path:
+                for phase in self.live[name].load:
+                    self.live[above].load[phase] += exact(unit["amps"])
+
+    def check_limits(self):
+        for name, unit in self.live.items():
+            assert max(unit.load.values()) <= unit.limit, f"{name} is overloaded"
+            assert unit.meters <= exact(self.limits.get("max_path_meters", 10**9)), f"{name} is too far"
+
+        for name in self.generators:
+            assert self.live[name].gap() <= exact(self.limits.get("max_phase_gap_amps", 10**9)), f"{name} is uneven"
+
+        main, backup = ({self.live[name].path[0] for name in self.with_role(role)} for role in VOCALS)
+        assert not main & backup, f"both vocal systems depend on {main & backup}"
+
+    def summary(self):
+        runs, cables = counted(len(self.outlets_taken), "run"), counted(len(self.cables_taken), "cable")
+        yield f"POWER PLAN: {runs}, {cables}, {in_meters(self.laid_length())}"
+        for role in VOCALS:
+            if not self.with_role(role):
+                yield f"WARNING: no equipment is marked as {role.replace('_', ' ')}."
+
+    def leftovers(self):
+        left = Counter({name: cable.get("count", 1) for name, cable in self.stock.items()})
+        left -= Counter(name for name, _ in self.cables_taken)
+        yield "Spare cables: " + (", ".join(f"{count} x {name}" for name, count in left.items()) or "none")
+        unused = [name for name in self.generators if not self.live[name].feeds]
+        unused += [name for name in self.boxes if name not in self.live]
+        yield "Unused generators and boxes: " + (", ".join(unused) or "none")
+
+    def branch_rows(self, name):
+        """Yields the indent and the cells of a unit's row, and then of each row that's below it."""
+        unit = self.live[name]
+        peak, limit = max(unit.load.values()), exact(fixed(unit.limit))
+        row = [name] + [fixed(unit.load[phase]) if phase in unit.load else "-" for phase in range(3)]
+        row += [fixed(limit), f"{math.ceil(100 * peak / limit) if peak else 0}%"]
+        if name in self.generators and len(unit.load) > 1:
+            row.append(fixed(unit.gap()))
+        yield 2 * (len(unit.path) - 1), row
+        for below in unit.feeds:
+            yield from self.branch_rows(below)
+
+    def load_table(self):
+        yield 0, [f"LOADS IN AMPS (a limit is {self.limits['load_percent']}% of the branch's lowest rating)"]
+        yield 0, ["Branch", "L1", "L2", "L3", "Limit", "Used", "Phase gap"]
+        for name in self.generators:
+            yield from self.branch_rows(name)
+
+    def outages(self):
+        yield "IF A GENERATOR STOPS"
+        for stopped in self.generators:
+            silent = [name for name, unit in self.live.items() if name in self.equipment and unit.path[0] == stopped]
+            heard = tuple(bool(system) and system.isdisjoint(silent) for system in map(self.with_role, VOCALS))
+            yield f"{stopped}: the singers are {SINGERS[heard]}."
+            yield from [f"  Silent: {name}" for name in silent] or ["  Nothing falls silent."]
 
 
 def audit(site, report):
-    limits = site["limits"]
-    generators = {unit["name"]: unit for unit in site["generators"]}
-    boxes = {unit["name"]: unit for unit in site["boxes"]}
-    equipment = {unit["name"]: unit for unit in site["equipment"]}
-    units = {**generators, **boxes, **equipment}
-    stock = {cable["name"]: cable for cable in site["cables"]}
-    _, laying, _, load_table, outages = report.split("\n\n")
-
-    def allowed(rating):
-        return exact(rating) * limits["load_percent"] / 100
-
-    # Lay the cables in the printed order. Each live unit has a path, which starts at its generator.
-    path = {name: [name] for name in generators}
-    phases = {name: list(range(unit.get("phases", 3))) for name, unit in generators.items()}
-    limit = {name: allowed(unit["phase_amps"]) for name, unit in generators.items()}
-    meters = dict.fromkeys(generators, 0)
-    taken = set()
-    for source, outlet_label, target, needs, cables in rows(laying, 2):
-        assert source in path and target not in path, f"{target} isn't fed once"
-        assert (source, outlet_label.split(":")[0]) not in taken, f"{target} shares an outlet"
-        taken.add((source, outlet_label.split(":")[0]))
-        outlets = [each for each in units[source]["outlets"] for _ in range(each.get("count", 1))]
-        outlet = outlets[int(outlet_label.split(":")[0]) - 1]
-        socket, length, ratings = outlet["connector"], 0, [outlet["amps"]]
-        pieces = [re.fullmatch(r"(.*) #(\d+) \(.* m\)", label).groups() for label in cables.split(" + ")]
-        for name, number in pieces:
-            cable = stock[name]
-            assert 1 <= int(number) <= cable["count"], f"there's no {name} #{number}"
-            assert (name, "cable", number) not in taken, f"{name} #{number} is used twice"
-            taken.add((name, "cable", number))
-            assert cable["plug"] == socket, f"{name} #{number} doesn't fit"
-            socket, length = cable["socket"], length + exact(cable["meters"])
-            ratings.append(cable["amps"])
-
-        way = sum(abs(exact(a) - exact(b)) for a, b in zip(units[source]["at"], units[target]["at"]))
-        assert socket == units[target]["inlet"], f"the cable doesn't fit {target}"
-        assert length >= exact(needs[:-2]) == way + exact(limits["slack_meters"]), f"{target} is too far"
-        assert len(pieces) <= limits.get("max_cables_per_run", math.inf)
-        path[target] = path[source] + [target]
-        phases[target] = [outlet["phase"] - 1] if "phase" in outlet else phases[source]
-        limit[target] = allowed(min(ratings + ([boxes[target]["amps"]] if target in boxes else [])))
-        meters[target] = meters[source] + length
-        assert meters[target] <= limits.get("max_path_meters", math.inf)
-
-    load = {name: dict.fromkeys(phases[name], 0) for name in path}
-    for name, unit in equipment.items():
-        assert name in path, f"{name} has no power"
-        for above in path[name]:
-            for phase in phases[name]:
-                load[above][phase] += exact(unit["amps"])
-
-    printed = {row[0]: row[1:] for row in rows(load_table, 2)}
-    assert printed.keys() == load.keys()
-    for name, amps in load.items():
-        assert max(amps.values()) <= limit[name], f"{name} is overloaded"
-        assert [None if cell == "-" else exact(cell) for cell in printed[name][:3]] == [
-            amps.get(phase) for phase in range(3)
-        ], f"the wrong load is printed for {name}"
-        assert exact(printed[name][3]) == Fraction(math.floor(limit[name] * 100), 100)
-
-    silent = {}
-    for line in outages.splitlines()[1:]:
-        if not line.startswith(" "):
-            stopped = line.split(":")[0]
-            silent[stopped] = set()
-            assert "are heard" in line
-        elif line.startswith("  Silent: "):
-            silent[stopped].add(line.removeprefix("  Silent: "))
-
-    for name in generators:
-        assert silent[name] == {each for each in equipment if path[each][0] == name}
-        roles = {equipment[each].get("role") for each in silent[name]}
-        assert not {"main_vocals", "backup_vocals"} <= roles, f"both systems depend on {name}"
-        gap = max(load[name].values()) - min(load[name].values())
-        assert gap <= limits.get("max_phase_gap_amps", math.inf), f"{name} is out of balance"
+    """Only the laying list is taken from the report. All the rest of it has to follow from that."""
+    summary, laying, leftovers, loads, outages = (part.splitlines() for part in report.split("\n\n"))
+    found = Audit(site)
+    found.lay_all(laying)
+    found.check_limits()
+    for printed, wanted in [
+        (summary, found.summary()),
+        (leftovers, found.leftovers()),
+        ([(len(line) - len(line.lstrip()), cells(line)) for line in loads], found.load_table()),
+        (outages, found.outages()),
+    ]:
+        for pair in zip(printed, wanted, strict=True):
+            expect(*pair)
+    return found
