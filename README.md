@@ -32,7 +32,7 @@ Start from [examples/corner.json](examples/corner.json). Lengths are in meters, 
 | *`measured`* | `between` (two names) and `meters`, where the real way differs from the calculated one. |
 
 ## How it chooses
-Among safe plans, it looks for the lowest total of the cable's length, 5 m for each cable, and 25 m for each amp between a generator's busiest and idlest phases. The search doesn't try everything, so it can miss the best plan, or any plan. `--effort N` searches N times as long. On four cores, 40 amplifiers take under a second, 200 about 5 seconds, and 540 about 26.
+Among safe plans, it looks for the lowest total of the cable's length, 5 m for each cable, and 25 m for each amp between a generator's busiest and idlest phases. The search doesn't try everything, so it can miss the best plan, or any plan. That's likeliest with no spare cable: of 80 made-up streets with three or four generators, many power strips and nothing at all to spare, it missed 36. `--effort 10` solved all but 3, and one spare cable of each kind solved them all. `--effort N` searches N times as long. On four cores, 40 amplifiers take under a second, 200 about 5 seconds, and 540 about 26.
 
 ## What's proved, and what's tested
 **Checked on every run.** A wiring is only printed after a check, which is proved to pass exactly those that keep these rules (src/safety.stet):

@@ -76,6 +76,7 @@ class Audit:
             for name, unit in self.generators.items()}
         self.outlets_taken = set()
         self.cables_taken = set()
+        self.most_cables = 0
 
     def allowed(self, rating):
         return exact(rating) * self.limits["load_percent"] / 100
@@ -118,7 +119,7 @@ class Audit:
         sockets = [outlet["connector"]] + [cable["socket"] for cable in cables]
         plugs = [cable["plug"] for cable in cables] + [self.units[target]["inlet"]]
         assert sockets == plugs, f"a joint on the way to {target} doesn't match"
-        assert len(cables) <= self.limits.get("max_cables_per_run", math.inf), f"too many joints for {target}"
+        self.most_cables = max(self.most_cables, len(cables))
 
         length = sum(exact(cable["meters"]) for cable in cables)
         needed = needed_length(self.site, self.units[source], self.units[target])
@@ -145,6 +146,7 @@ class Audit:
                     self.live[above].load[phase] += exact(unit["amps"])
 
     def check_limits(self):
+        assert self.most_cables <= self.limits.get("max_cables_per_run", math.inf), "a run has too many cables"
         for name, unit in self.live.items():
             assert max(unit.load.values()) <= unit.limit, f"{name} is overloaded"
             assert unit.meters <= exact(self.limits.get("max_path_meters", 10**9)), f"{name} is too far"

@@ -3,21 +3,47 @@
 import json
 import os
 import subprocess
+from collections import Counter
 
 from audit import audit
+from mixed_streets import mixed_street
 from streets import street
 
 
 def check(site):
     run = subprocess.run([os.environ["PROGRAM"], "-"], input=json.dumps(site), text=True, capture_output=True)
     assert run.returncode == 0, run.stderr
-    audit(site, run.stdout)
+    return audit(site, run.stdout)
+
+
+def parts_in_use(plan):
+    """Says which of a mixed street's parts an audited plan relies on."""
+    pairs = [{name, below} for name, unit in plan.live.items() for below in unit.feeds]
+    strips = [unit for name, unit in plan.live.items() if name.startswith("Strip")]
+    fed_lines = [len(plan.live[name].load) for name in plan.generators if plan.live[name].feeds]
+    return {
+        "a strip on L2 or L3": any(0 not in strip.load for strip in strips),
+        "a strip in a strip": any(strip.path[-2].startswith("Strip") for strip in strips),
+        "three-phase equipment": any(len(plan.live[name].load) == 3 for name in plan.equipment),
+        "a generator with one line": 1 in fed_lines,
+        "a generator with two lines": 2 in fed_lines,
+        "a measured way": any(set(way["between"]) in pairs for way in plan.site["measured"]),
+        "a run with the most cables allowed": plan.most_cables == plan.limits["max_cables_per_run"],
+    }
 
 
 # There's not one spare cable, and no spare amp on a generator's busiest phase.
 for seed in range(10):
     check(street(seed, generator_count=2, boxes_each=2, headroom=1))
     check(street(seed, generator_count=3, boxes_each=3, headroom=1))
+
+# These have no spare amp or outlet either. With no spare cable, the search often misses the plan
+# for a larger one, as README.md says, so those get one more of each kind.
+seen = Counter()
+for seed in range(15):
+    for line_counts, spare in [([1, 2], 0), ([1, 2, 3], 1), ([3, 3, 2, 1], 1)]:
+        seen.update(parts_in_use(check(mixed_street(seed, line_counts, spare))))
+assert min(seen.values()) >= 10, f"too few plans use each part: {seen}"
 
 # This is far larger than a real rehearsal, with over 200 amplifiers.
 check(street(0, generator_count=8, boxes_each=6, spare=0.1))
