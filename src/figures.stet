@@ -36,7 +36,6 @@ pub fn of_generator(checked: Plan, unit: Size) -> Branch {
     loads[on] = wiring.generator_load(checked.site, checked.runs, unit, on)
   }
 
-  prove loads[0] is not none
   Branch { loads, limit: checked.site.limits.allowed(rating) }
 }
 
@@ -66,7 +65,6 @@ pub fn of_run(checked: Plan, at: Size) -> Branch {
     }
   }
 
-  prove loads[only else 0] is not none
   Branch { loads, limit: plan.run_limit(checked.site, checked.runs[at]) }
 }
 

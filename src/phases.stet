@@ -26,8 +26,6 @@ pub proof fn is_on_real_lines(site: Site, runs: [Run], at: Int, generator: Int) 
     and unit.kind is :generator(_, lines)
     and (phase_of(site, runs, at) else 2) < lines
 
-  prove safety.is_connected(site, runs, at)
-
   cables_keep_the_phases(site, runs[at], runs[at].cables.size)
   if runs[at].upstream is some(above) { is_on_real_lines(site, runs, above, generator) }
 }
@@ -121,7 +119,6 @@ pub proof fn every_amp_is_counted(site: Site, runs: [Run]) {
   prove every at in places {
     delivered(site, runs, at) == units.sum(unit => delivered_to(site, runs, at, unit))
   } by {
-    prove safety.is_connected(site, runs, at)
     only_term(site.units.size, runs[at].target, unit => delivered_to(site, runs, at, unit))
   }
 
@@ -132,7 +129,6 @@ pub proof fn every_amp_is_counted(site: Site, runs: [Run]) {
     unit => demand_at(site, unit),
     at => delivered(site, runs, at),
   )
-  demand_by_place(site, site.units.size)
 }
 
 spec fn demand_at(site: Site, unit: Int) -> Int {
@@ -155,17 +151,6 @@ proof fn only_term(count: Int, only: Int, term: fn(Int) -> Int) {
   require 0 <= only < count
   require every i in 0..count { i == only or term(i) == 0 }
   claim range_list(0, count).sum(term) == term(only)
-
-  sum_differs_at(range_list(0, count), only, term, _ => 0)
-}
-
-proof fn demand_by_place(site: Site, count: Int) {
-  require 0 <= count <= site.units.size
-  decreases count
-  claim range_list(0, count).sum(unit => demand_at(site, unit))
-    == site.units[..count].sum(unit => demand_of(unit))
-
-  if count > 0 { demand_by_place(site, count - 1) }
 }
 
 proof fn output_is_drawn(site: Site, runs: [Run], generator: Int, count: Int) {

@@ -58,16 +58,7 @@ proof fn uses_split(runs: [Run], stock: Int, last: Int) {
   claim uses(runs, stock, 0, last + 1)
     == uses(runs, stock, 0, last) + uses(runs, stock, last, last + 1)
 
-  if runs.last() is some(run) {
-    uses_split(runs[..runs.size - 1], stock, last)
-    uses_in_split(run.cables, stock, last)
-  }
-}
-
-proof fn uses_in_split(cables: [Cable], stock: Int, last: Int) {
-  require last >= 0
-  claim uses_in(cables, stock, 0, last + 1)
-    == uses_in(cables, stock, 0, last) + uses_in(cables, stock, last, last + 1)
+  if runs.last() is some(run) { uses_split(runs[..runs.size - 1], stock, last) }
 }
 
 proof fn is_used_once(runs: [Run], stock: Int, number: Int) {
@@ -79,16 +70,8 @@ proof fn is_used_once(runs: [Run], stock: Int, number: Int) {
   ) is some(at)
       and runs[at].cables.find_where(cable => cable.stock == stock and cable.number == number)
         is some(i) {
-    count_differs_at(
-      runs[at].cables,
-      i,
-      cable => cable.stock == stock and number <= cable.number < number + 1,
-      _ => false,
-    )
     prove every other in 0..runs.size {
       other == at or uses_in(runs[other].cables, stock, number, number + 1) == 0
     }
-
-    sum_differs_at(runs, at, run => uses_in(run.cables, stock, number, number + 1), _ => 0)
   }
 }

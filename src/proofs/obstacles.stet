@@ -21,13 +21,10 @@ proof fn equipment_needs_its_run(site: Site, runs: [Run], unit: Int) {
       and runs.find_where(run => run.target == unit) is some(at) {
     run = runs[at]
     on = wiring.phase_of(site, runs, at) else 0
-    prove safety.is_connected(site, runs, at)
     phases.cables_keep_the_phases(site, run, run.cables.size)
     prove range_list(0, runs.size)[at] == at
     prove draw <= wiring.run_load_of(site, runs, at, on)
     prove safety.can_carry(site, run, wiring.run_load_of(site, runs, at, on))
-    prove is_within(site, draw, site.units[run.source].banks[run.outlet.bank].rating)
-    prove is_within(site, draw, site.stock[run.cables[run.cables.size - 1].stock].rating)
   }
 }
 
@@ -43,8 +40,11 @@ proof fn vocals_need_two_generators(site: Site, runs: [Run]) {
     second = wiring.generator_of(runs, backup_run)
     phases.is_on_real_lines(site, runs, main_run, first)
     phases.is_on_real_lines(site, runs, backup_run, second)
+
+    // Each supplies one of the systems, so they can't be the same generator.
     prove safety.supplies(site, runs, first, :main_vocals)
-    prove safety.supplies(site, runs, second, :backup_vocals)
+      and safety.supplies(site, runs, second, :backup_vocals)
+
     two_generators_count(site.units, min(first, second), max(first, second))
   }
 }
@@ -53,10 +53,6 @@ proof fn two_generators_count(units: [Unit], first: Int, second: Int) {
   require 0 <= first < second < units.size
   require units[first].kind is :generator(_, _) and units[second].kind is :generator(_, _)
   claim units.count(unit => unit.kind is :generator(_, _)) >= 2
-
-  prove units[..second][first] == units[first] and units[second..][0] == units[second]
-
-  count_join(units[..second], units[second..], unit => unit.kind is :generator(_, _))
 }
 
 proof fn demand_needs_supply(site: Site, runs: [Run]) {
@@ -88,11 +84,11 @@ proof fn output_is_within_supply(site: Site, runs: [Run], unit: Int) {
       wiring.generator_load_of(site, runs, unit, on) <= rating * site.limits.load_percent / 100
     }
 
-    if lines < 3 { phases.missing_line_is_idle(site, runs, unit, 2) }
-    if lines < 2 { phases.missing_line_is_idle(site, runs, unit, 1) }
-  } else {
-    prove every at in 0..runs.size { not wiring.depends_on(runs, at, unit) } by {
-      if wiring.depends_on(runs, at, unit) { phases.is_on_real_lines(site, runs, at, unit) }
+    // Only the lines that it has add to its output.
+    prove every on in lines..3 { wiring.generator_load_of(site, runs, unit, on) == 0 } by {
+      phases.missing_line_is_idle(site, runs, unit, on)
     }
+  } else {
+    prove every at in 0..runs.size { not wiring.depends_on(runs, at, unit) }
   }
 }
