@@ -60,3 +60,9 @@ test "what isn't needed is listed" {
     "Reserve: the singers are heard on both vocal systems.\n  Nothing falls silent.\n"
   )
 }
+
+test "spaces around a name don't move its row under another branch" {
+  expect report_for(corner_with(`"Subwoofer"`, `"  Subwoofer "`)) == report_for(corner())
+  expect report_for(corner_with(`"Corner box"`, `"  Corner box"`)) == report_for(corner())
+  expect report_for(corner_with(`"Portable"`, `"  Portable"`)) == report_for(corner())
+}

@@ -110,6 +110,9 @@ fn Connectors.find(self, name: Str, owner: Str) -> Connector {
   Connector { id, is_three_phase: id >= @single_phase_count }
 }
 
+// The load table shows what feeds a unit by indenting its name, so the name can't add to that.
+fn unit_name(entered: Str) -> Text { unicode.trim(entered) }
+
 fn position(at: (Offset, Offset)) -> Position { Position { x: at.0.units, y: at.1.units } }
 
 // Returns the phase that an outlet is wired to, on a unit that has this many phases.
@@ -179,7 +182,7 @@ fn GeneratorEntry.unit(self, connectors: Connectors) -> Unit {
   wired = banks(@outlets, @phases, @name, connectors)
     .map(bank => if @phases == 1 { Bank { ..bank, phase: 0 } } else { bank })
   Unit {
-    name: @name,
+    name: unit_name(@name),
     at: position(@at),
     kind: :generator(@phase_amps.units, @phases),
     inlet: none,
@@ -193,7 +196,7 @@ fn BoxEntry.unit(self, connectors: Connectors) -> Unit {
 
   inlet = connectors.find(@inlet, @name)
   Unit {
-    name: @name,
+    name: unit_name(@name),
     at: position(@at),
     kind: :box(@amps.units),
     inlet,
@@ -203,7 +206,7 @@ fn BoxEntry.unit(self, connectors: Connectors) -> Unit {
 
 fn EquipmentEntry.unit(self, connectors: Connectors) -> Unit {
   Unit {
-    name: @name,
+    name: unit_name(@name),
     at: position(@at),
     kind: :equipment(@amps.units, @role),
     inlet: connectors.find(@inlet, @name),
