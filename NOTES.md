@@ -14,11 +14,13 @@
 4. Every plug fits its socket, and every run is long enough, with its slack.
 5. The main and backup vocal systems never depend on the same generator, so whichever one stops, the singers are still heard.
 6. The electrician's other limits are kept.
-7. The printed loads, and the lists of what would fall silent, are those of the printed cable list.
+7. The printed loads, totals and spare cables, and what's said to fall silent or be heard, are those of the printed cable list.
+8. Each load is counted on the phases that it's really on: all three for three-phase equipment, and otherwise the one that its outlet leads back to.
+9. "No plan is possible" is only said if no wiring keeps these rules.
 
 ## Other rules that a user would notice
 - The same file and effort always give the same plan. A small change to the file may give a very different one.
-- A plan is all or nothing: if any equipment can't be powered, only the reasons are printed. "No plan is possible" is certain, and "no plan was found" isn't.
+- A plan is all or nothing: if any equipment can't be powered, only the reasons are printed. "No plan was found" doesn't mean that there's none.
 - Load is balanced among one generator's phases, and not between generators. A generator or a box may go unused.
 - A box stays where it was entered. Every run takes at least one cable, and the search joins at most 500 in one.
 - A cable is single-phase or three-phase at both ends. Something that splits the phases is entered as a box. Boxes and cables are taken to keep L1, L2 and L3 in order.

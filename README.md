@@ -42,6 +42,24 @@ Among safe plans, it looks for the lowest total of the cable's length, 5 m for e
 - No generator feeds parts of both vocal systems.
 - The limits on the phase gap, the path and the cables in a run are kept.
 
-**Proved of any plan that passes.** If both vocal systems were entered, one of them keeps all its power whichever generator stops. The list of what falls silent has exactly the equipment whose cables lead back to that generator. No equipment is fed through a cable that's rated below its draw.
+The check also relies on a rule that's checked whenever a generator or a box is built (src/site.stet): a three-phase outlet has all three lines of its supply, and a single-phase one has just one, which that supply has. If the search ever proposed a wiring that failed the check, the program would stop with no plan. That it never does is only tested.
 
-**Only tested.** Reading the site's file, turning the plan into text, the reasons given for having no plan, and that the search finds a good plan. The search is compared with trying every wiring on 150 small sites, and has to solve streets with no spare cable. A separate audit (test/audit.py) checks those printed plans against their files.
+**Proved of any plan that passes.**
+- If both vocal systems were entered, one of them keeps all its power whichever generator stops. The list of what falls silent has exactly the equipment whose cables lead back to that generator, and a system counts as heard exactly if it was entered and none of it is on that list (src/outage.stet).
+- No equipment is fed through a cable that's rated below its draw (src/plan.stet).
+- Three-phase equipment is on all three lines of its generator, and other equipment is on one line that its generator has. The generators' loads add up to all that the equipment draws (src/phases.stet).
+- The numbers for the load table are those of the wiring: each load, limit, share used and phase gap. A phase that's left blank carries nothing. The count of spare cables is the number that are in no run (src/figures.stet).
+
+**Proved of a refusal.** When the planner decides that no plan is possible, no wiring at all keeps the rules above (src/obstacles.stet, src/planner.stet). Nothing is proved of "no plan was found".
+
+**Proved of the reader.** Once the JSON is decoded, each outlet gets the rating, the count and the phase that were entered, and keeps the rule about lines, or else the file is refused (src/site_file.stet).
+
+**Only tested.** The proofs start from the site as it was read, and stop before the text. So these are only tested:
+- The rest of reading the file: the JSON, the names and connectors, the other numbers, and that a good file is accepted.
+- Turning the plan into text. That includes putting each number in its row and column, the laying list's labels and needed lengths, the totals in the first line, the warnings and the unused units.
+- The wording of the reasons for having no plan, and that the search finds a good plan.
+
+The scripts in test/ need python3, and share no code with the program:
+- audit.py lays the cables of a printed plan, checks the rules, and works out every other line of it from the site's file. tampered.py checks that it notices a change to any word or figure in the examples' plans.
+- planted.py has the program solve 66 streets that are known to have a plan, and audits each. They include streets with no spare cable, power strips, three-phase equipment, generators with one or two lines, measured ways and every limit.
+- small_sites.py gives the program 200 small files, and tries every wiring of each. The program has to print a plan exactly when there is one, and it has to be the cheapest and pass the audit. src/exhaustive.tests compares the planner with 150 more, judged by the proved check.
