@@ -45,7 +45,7 @@ fn main() -> u8 {
   source = bytes.utf8() else return report_error(exit_bad_input, "the site's file isn't UTF-8")
   site = site_file.read(source) catch e { return report_error(exit_bad_input, e.message) }
   plan = planner.make_plan(site, options.effort) catch e { return report_no_plan(e) }
-  io.with_stdout(add => add(report.write(plan))) catch e {
+  io.write_stdout(report.write(plan)) catch e {
     return report_error(exit_output_lost, "the output is incomplete: {e.text()}")
   }
 
