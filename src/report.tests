@@ -65,4 +65,5 @@ test "spaces around a name don't move its row under another branch" {
   expect report_for(corner_with(`"Subwoofer"`, `"  Subwoofer "`)) == report_for(corner())
   expect report_for(corner_with(`"Corner box"`, `"  Corner box"`)) == report_for(corner())
   expect report_for(corner_with(`"Portable"`, `"  Portable"`)) == report_for(corner())
+  expect report_for(corner_with("Subwoofer", "\u{200b}  Subwoofer")) == report_for(corner())
 }

@@ -80,6 +80,12 @@ test "names have to be printable, known and different" {
   expect refusal(`"plug": "CEE32"`, `"plug": "CEE23"`) == "Trunk: no connector is named CEE23"
 }
 
+test "what can't be seen doesn't make a name, or tell two apart" {
+  expect refusal("Short", "Long\u{200b}") == "more than one kind of cable is named Long"
+  expect refusal("Subwoofer", "Far\u{a0}speakers").ends_with("is named Far speakers")
+  expect refusal("Subwoofer", "\u{200b}").ends_with("can't be blank or hold control characters")
+}
+
 test "wiring that can't exist is refused" {
   expect refusal(`"phase": 2, `, "") == `Corner box: its NBR20 outlet needs a "phase", from 1 to 3`
   expect refusal(`"inlet": "CEE32"`, `"inlet": "NBR20"`)
