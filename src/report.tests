@@ -1,4 +1,5 @@
 import ./samples { corner, corner_runs, corner_with }
+import ./site_file
 
 fn report_for(site: Site) -> Text { write(plan.check(site, corner_runs())) }
 
@@ -66,4 +67,24 @@ test "spaces around a name don't move its row under another branch" {
   expect report_for(corner_with(`"Corner box"`, `"  Corner box"`)) == report_for(corner())
   expect report_for(corner_with(`"Portable"`, `"  Portable"`)) == report_for(corner())
   expect report_for(corner_with("Subwoofer", "\u{200b}  Subwoofer")) == report_for(corner())
+}
+
+// Anything that might be pasted in with a name, and leaves no mark on the page.
+const blanks: List<Text> = [" ", "\u{a0}", "\u{3000}", "\u{ad}", "\u{200b}", "\u{2060}", "\u{feff}"]
+
+fn blank(choices: [u8]) -> Text {
+  choices.map(choice => blanks[Int(choice) % blanks.size]).join("")
+}
+
+test "blanks around the words of any name change nothing in the report" (
+  before: List<u8>,
+  between: List<u8>,
+  after: List<u8>,
+) {
+  name = each("Truck", "Corner box", "Far speakers", "Long", "NBR20", "CEE32")
+  pasted = blank(before) + name.replace(" ", " " + blank(between)) + blank(after)
+
+  // Only the first mention changes, so a connector has to be recognized by its plain name too.
+  (head, some(tail)) = samples.corner_json.cut_text(name) else panic("the example has this name")
+  expect report_for(site_file.read("{head}{pasted}{tail}")) == report_for(corner())
 }
