@@ -27,5 +27,5 @@
 - A unit's outlets are numbered from 1 in the order that they were entered, and so are the cables of one kind.
 - A load may equal its limit. A limit is rounded down to 0.01 A, and the share of it that's used is rounded up to 1%.
 - A vocal system only counts as heard if all its equipment has power. Signal cables aren't considered, so a mixer that both systems need can't be described.
-- Names that differ only in case or outer spaces are the same name. Generators, boxes and equipment all need different names, which are printed without outer spaces.
+- A name is read and printed without outer spaces or invisible characters, and with one plain space between its words. Names that then differ only in case are the same name. Generators, boxes and equipment all need different names.
 - A file is refused for an unknown field, a number beyond 100,000, a measured way that's shorter than a straight line, or having no generator or no equipment. `SITE` may be `-`, for standard input.

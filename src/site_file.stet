@@ -17,8 +17,15 @@ type PhaseNumber = Int where 1 <= it <= 3
 type CableLimit = Int where 1 <= it <= 100_000
 type Name = Text where is_name(it), "can't be blank or hold control characters"
 
+// Returns the words of a name as the crew sees them. Nothing else may tell two names apart, or be
+// printed, since the load table shows what feeds a unit by indenting its name.
+fn visible(name: Str) -> Text {
+  shown = unicode.split_where(name, c => unicode.is_default_ignorable(c)).join("")
+  unicode.words(shown).join(" ")
+}
+
 fn is_name(text: Str) -> Bool {
-  not unicode.trim(text).is_empty() and not text.chars.any(c => c.is_unsafe_to_print())
+  not visible(text).is_empty() and not text.chars.any(c => c.is_unsafe_to_print())
 }
 
 data SiteFile {
@@ -79,20 +86,20 @@ data MeasuredEntry { between: (Name, Name), meters: Length }
 
 SiteFile is Json
 
-// Numbers names in the order that they're added. Case and outer spaces don't tell two apart.
+// Numbers names in the order that they're added. Case and blanks don't tell two apart.
 type Names { noun: Text, places: Map<Text, Size> = Map() }
 
 fn Names.add(edit self, name: Str) {
-  key = unicode.name_key(name)
+  key = unicode.name_key(visible(name))
   if @places.has(key) {
-    fail InvalidSite { message: "more than one {@noun} is named {name}" }
+    fail InvalidSite { message: "more than one {@noun} is named {visible(name)}" }
   }
 
   @places[key] = @places.size
 }
 
 fn Names.find(self, name: Str, owner: Str) -> Size {
-  @places.get(unicode.name_key(name))
+  @places.get(unicode.name_key(visible(name)))
     else fail InvalidSite { message: "{owner}: no {@noun} is named {name}" }
 }
 
@@ -109,9 +116,6 @@ fn Connectors.find(self, name: Str, owner: Str) -> Connector {
   id = @names.find(name, owner)
   Connector { id, is_three_phase: id >= @single_phase_count }
 }
-
-// The load table shows what feeds a unit by indenting its name, so the name can't add to that.
-fn unit_name(entered: Str) -> Text { unicode.trim(entered) }
 
 fn position(at: (Offset, Offset)) -> Position { Position { x: at.0.units, y: at.1.units } }
 
@@ -182,7 +186,7 @@ fn GeneratorEntry.unit(self, connectors: Connectors) -> Unit {
   wired = banks(@outlets, @phases, @name, connectors)
     .map(bank => if @phases == 1 { Bank { ..bank, phase: 0 } } else { bank })
   Unit {
-    name: unit_name(@name),
+    name: visible(@name),
     at: position(@at),
     kind: :generator(@phase_amps.units, @phases),
     inlet: none,
@@ -196,7 +200,7 @@ fn BoxEntry.unit(self, connectors: Connectors) -> Unit {
 
   inlet = connectors.find(@inlet, @name)
   Unit {
-    name: unit_name(@name),
+    name: visible(@name),
     at: position(@at),
     kind: :box(@amps.units),
     inlet,
@@ -206,7 +210,7 @@ fn BoxEntry.unit(self, connectors: Connectors) -> Unit {
 
 fn EquipmentEntry.unit(self, connectors: Connectors) -> Unit {
   Unit {
-    name: unit_name(@name),
+    name: visible(@name),
     at: position(@at),
     kind: :equipment(@amps.units, @role),
     inlet: connectors.find(@inlet, @name),
@@ -221,7 +225,14 @@ fn CableEntry.stock(self, connectors: Connectors) -> Stock {
     fail InvalidSite { message: "{@name}: only one end is three-phase, so enter it as a box" }
   }
 
-  Stock { name: @name, plug, socket, length: @meters.units, rating: @amps.units, count: @count }
+  Stock {
+    name: visible(@name),
+    plug,
+    socket,
+    length: @meters.units,
+    rating: @amps.units,
+    count: @count,
+  }
 }
 
 fn LimitsEntry.limits(self) -> Limits {
@@ -267,7 +278,9 @@ pub fn read(source: Str) -> Site {
 
   connectors = Connectors(file.connectors)
   var described = Site {
-    connector_names: (file.connectors.single_phase + file.connectors.three_phase).map(name => name),
+    connector_names: (file.connectors.single_phase + file.connectors.three_phase).map(
+      name => visible(name)
+    ),
     units: file.generators.map(entry => entry.unit(connectors))
       + file.boxes.map(entry => entry.unit(connectors))
       + file.equipment.map(entry => entry.unit(connectors)),
