@@ -77,6 +77,18 @@ test "limits on the length and on joints are kept" {
   expect chosen(site, request(16)) == [0]
 }
 
+test "cables that are entered one by one don't hide the only ones that fit" {
+  site = site_of(List.filled(30, extension(25, count: 1)) + List.filled(4, extension(20, count: 1)))
+  expect chosen(site, Request { ..request(80), max_length: 8000 }) == [30, 31, 32, 33]
+  expect chosen(site, request(80)) == [30, 31, 32, 33]
+}
+
+test "short links that fit a long lead don't hide the extensions that go before it" {
+  var offers: List<Offer> = [extension(25), Offer { ..adapter(0, 1), meters: 30 }]
+  for meters in 1..=6 { offers.push(Offer { ..adapter(1, 1), meters }) }
+  expect chosen(site_of(offers), request(80, to: 1)) == [0, 0, 1]
+}
+
 test "whatever is chosen fits" (
   offers: List<Offer>,
   meters: Meters,
