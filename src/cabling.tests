@@ -1,3 +1,4 @@
+import random { Rng }
 import ./site { Limits, Stock }
 
 type ConnectorId = Int where 0 <= it < 3
@@ -105,4 +106,48 @@ test "whatever is chosen fits" (
   }
 
   expect socket == to and cables.sum(place => offers[place].meters) >= meters * 2
+}
+
+// A van's worth of extensions and adapters, of which many are alike.
+fn large_stock(edit rng: Rng) -> List<Offer> {
+  var offers = List<Offer>()
+  for _ in 0..rng.between(3, 15) {
+    plug = rng.below(3)
+    socket = if rng.chance(0.7) { plug } else { rng.below(3) }
+    meters = [1, 2, 3, 5, 10, 15, 20, 25, 30][rng.below(9)]
+    for _ in 0..rng.between(1, 8) {
+      offers.push(Offer {
+        plug,
+        socket,
+        meters,
+        amps: rng.between(1, 3) * 10,
+        count: rng.between(1, 2),
+      })
+    }
+  }
+
+  rng.shuffle(edit offers)
+  offers
+}
+
+test "a large stock gives a run wherever some of its cables were joined to make one" {
+  for seed in 0..3000 {
+    var rng = random.new(seed), socket = 0, meters = 0, count = 0
+    offers = large_stock(edit rng)
+    most = rng.between(1, 7)
+    for offer in offers {
+      if offer.plug != socket or count == most { continue }
+      socket = offer.socket
+      meters += offer.meters
+      count += 1
+    }
+
+    if count == 0 { continue }
+
+    // Each limit, if there is one, is just what those cables need.
+    var site = site_of(offers), wanted = request(meters, socket)
+    if rng.chance(0.5) { site.limits.max_cables_per_run = count }
+    if rng.chance(0.5) { wanted.max_length = wanted.min_length }
+    expect (seed, chosen(site, wanted) is not none) == (seed, true)
+  }
 }
