@@ -17,10 +17,14 @@ pub fn Chain.cost(self) -> Int { @length + cost_per_cable * @cables.size }
 // A kind of cable that can carry the load.
 data Usable { stock: Size, plug: Size, socket: Size, length: Int, rating: Int, left: Int }
 
+fn Usable.is_like(self, other: Usable) -> Bool {
+  @length == other.length and @plug == other.plug and @socket == other.socket
+}
+
 type Search {
   request: Request,
   max_cables: Int,
-  usable: List<Usable>,  // longest first
+  usable: List<Usable>,  // longest first, with those that are alike together
   adapters_needed: List<Int?>,
   chain: Chain = Chain { cables: [], length: 0 },
   best: Chain? = none,
@@ -44,6 +48,47 @@ fn adapters_needed(usable: [Usable], connector_count: Size, goal: Size) -> List<
   needed
 }
 
+// Returns the sockets that one or more of the adapters left can turn this one into.
+fn Search.sockets_beyond(self, socket: Size) -> List<Size> {
+  var beyond = List<Size>(), from = socket, followed = 0
+  loop {
+    for cable in @usable {
+      if cable.plug == from and cable.socket != from and cable.left > 0 {
+        beyond.push_unique(cable.socket)
+      }
+    }
+
+    from = beyond.get(followed) else return beyond
+    followed += 1
+  }
+}
+
+// Whether the longest cables that `extend` could still add would make up the missing length.
+fn Search.can_reach(self, socket: Size, first_extension: Size) -> Bool {
+  beyond = @sockets_beyond(socket)
+  var length = @chain.length, room = @max_cables - @chain.cables.size
+  for place, cable in @usable {
+    is_next = cable.plug == socket and (cable.socket != socket or place >= first_extension)
+    if not is_next and not beyond.has(cable.plug) { continue }
+    count = min(cable.left, room)
+    length += count * cable.length
+    room -= count
+  }
+
+  length >= @request.min_length
+}
+
+// Whether some cable that fits the inlet could still be added without going over the length.
+fn Search.can_end(self, socket: Size) -> Bool {
+  inlet = @request.to.id
+  @usable.any(cable => {
+    cable.socket == inlet
+      and (socket == inlet or cable.plug != inlet)
+      and cable.left > 0
+      and @chain.length + cable.length <= @request.max_length
+  })
+}
+
 // Tries each way to finish the chain, which now ends in `socket`. The order of plain extensions
 // makes no difference, so only those from `first_extension` on are tried.
 fn Search.extend(edit self, socket: Size, first_extension: Size) {
@@ -60,6 +105,9 @@ fn Search.extend(edit self, socket: Size, first_extension: Size) {
     return
   }
 
+  // Dead ends mustn't use up the steps before there's a chain.
+  if @best is none and not (@can_end(socket) and @can_reach(socket, first_extension)) { return }
+
   @steps += 1
   for place in 0..@usable.size {
     cable = @usable[place]
@@ -69,6 +117,9 @@ fn Search.extend(edit self, socket: Size, first_extension: Size) {
     }
 
     if @chain.length + cable.length > @request.max_length { continue }
+
+    // Of cables that are alike, only the first that's left is tried, since the rest get no further.
+    if place > 0 and @usable[place - 1].left > 0 and @usable[place - 1].is_like(cable) { continue }
 
     // Once the chain is long enough, a cable is only worth adding if it leads toward the inlet.
     if missing == 0 and adapters > 0 and @adapters_needed[cable.socket] != adapters - 1 { continue }
@@ -102,8 +153,8 @@ pub fn find(site: Site, left: [Int], request: Request) -> Chain? {
   if usable.is_empty() or request.min_length > request.max_length { return none }
   if usable.sum(cable => cable.length * cable.left) < request.min_length { return none }
 
-  // Of two cables that are as long, the thinner goes first, which saves the other for a heavy load.
-  usable.sort_by(cable => (-cable.length, cable.rating))
+  // Of two cables that are alike, the thinner goes first, which saves the other for a heavy load.
+  usable.sort_by(cable => (-cable.length, cable.plug, cable.socket, cable.rating))
   var search = Search {
     request,
     max_cables: site.limits.max_cables_per_run else Int.max_value(),

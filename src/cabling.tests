@@ -90,6 +90,12 @@ test "short links that fit a long lead don't hide the extensions that go before 
   expect chosen(site_of(offers), request(80, to: 1)) == [0, 0, 1]
 }
 
+test "short extensions aren't tried once there's no room for the adapter" {
+  var offers: List<Offer> = [extension(25), Offer { ..adapter(0, 1), meters: 30 }, extension(30)]
+  for meters in 1..=9 { offers.push(extension(meters)) }
+  expect chosen(site_of(offers), Request { ..request(55, to: 1), max_length: 5500 }) == [0, 1]
+}
+
 test "whatever is chosen fits" (
   offers: List<Offer>,
   meters: Meters,
