@@ -37,6 +37,9 @@ for seed in range(10):
     check(street(seed, generator_count=2, boxes_each=2, headroom=1))
     check(street(seed, generator_count=3, boxes_each=3, headroom=1))
 
+# These seven amplifiers need every cable.
+check(mixed_street(45, [2, 2]))
+
 # These have no spare amp or outlet either. With no spare cable, the search often misses the plan
 # for a larger one, as README.md says, so those get one more of each kind.
 seen = Counter()
