@@ -40,11 +40,11 @@ for seed in range(10):
 # These seven amplifiers need every cable.
 check(mixed_street(45, [2, 2]))
 
-# These have no spare amp or outlet either. With no spare cable, the search often misses the plan
-# for a larger one, as README.md says, so those get one more of each kind.
+# These have no spare amp or outlet either. The larger ones are tried with no spare cable, and with
+# one of each kind.
 seen = Counter()
 for seed in range(15):
-    for line_counts, spare in [([1, 2], 0), ([1, 2, 3], 1), ([3, 3, 2, 1], 1)]:
+    for line_counts, spare in [([1, 2], 0), ([1, 2, 3], 0), ([1, 2, 3], 1), ([3, 3, 2, 1], 0), ([3, 3, 2, 1], 1)]:
         seen.update(parts_in_use(check(mixed_street(seed, line_counts, spare))))
 assert min(seen.values()) >= 10, f"too few plans use each part: {seen}"
 
