@@ -32,7 +32,9 @@ Start from [examples/corner.json](examples/corner.json). Lengths are in meters, 
 | *`measured`* | `between` (two names) and `meters`, where the real way differs from the calculated one. |
 
 ## How it chooses
-Among safe plans, it looks for the lowest total of the cable's length, 5 m for each cable, and 25 m for each amp between a generator's busiest and idlest phases. The search doesn't try everything, so it can miss the best plan, or any plan. That's likeliest with no spare cable: of 80 made-up streets with three or four generators, many power strips and nothing at all to spare, it missed 36. `--effort 10` solved all but 3, and one spare cable of each kind solved them all. `--effort N` searches N times as long. On four cores, 40 amplifiers take under a second, 200 about 5 seconds, and 540 about 26.
+Among safe plans, it looks for the lowest total of the cable's length, 5 m for each cable, and 25 m for each amp between a generator's busiest and idlest phases. If it finds none, it searches again for one that saves cables, and then improves that by the same measure.
+
+The search doesn't try everything, so it can miss the best plan, or any plan. That's likeliest with no spare cable, or where `max_path_meters` leaves a run's cables to add up to an exact length. It solved all of 200 made-up streets with three or four generators, many power strips and nothing at all to spare. `--effort N` searches N times as long. On four cores, 40 amplifiers take under a second, 200 about 5 seconds, and 540 about half a minute. It takes three or four times as long if the first search finds no plan.
 
 ## What's proved, and what's tested
 **Checked on every run.** A wiring is only printed after a check, which is proved to pass exactly those that keep these rules (src/safety.stet):
@@ -61,5 +63,5 @@ The check also relies on a rule that's checked whenever a generator or a box is 
 
 The scripts in test/ need python3, and share no code with the program:
 - audit.py lays the cables of a printed plan, checks the rules, and works out every other line of it from the site's file. tampered.py checks that it notices a change to any word or figure in the examples' plans.
-- planted.py has the program solve 66 streets that are known to have a plan, and audits each. They include streets with no spare cable, power strips, three-phase equipment, generators with one or two lines, measured ways and every limit.
+- planted.py has the program solve 97 streets that are known to have a plan, and audits each. They include streets with no spare cable, power strips, three-phase equipment, generators with one or two lines, measured ways and every limit.
 - small_sites.py gives the program 200 small files, and tries every wiring of each. The program has to print a plan exactly when there is one, and it has to be the cheapest and pass the audit. src/exhaustive.tests compares the planner with 150 more, judged by the proved check.

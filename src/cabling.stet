@@ -1,18 +1,23 @@
 // Chooses the cables for one run, from what's left of the stock.
+import ./prices { Prices, usual }
 import ./site { Connector, Site }
-
-// Costs are in centimeters of cable. Each piece costs 5 m more, so one long cable beats two joined.
-pub const cost_per_cable = 500
 
 // A large stock has too many combinations to try, so the best of the first ones is taken.
 const max_steps = 500
 
-pub data Request { from: Connector, to: Connector, min_length: Int, max_length: Int, load: Int }
+pub data Request {
+  from: Connector,
+  to: Connector,
+  min_length: Int,
+  max_length: Int,
+  load: Int,
+  prices: Prices = usual,
+}
 
 // `cables` are places in the site's stock, from the outlet on.
 pub data Chain { cables: List<Size>, length: Int }
 
-pub fn Chain.cost(self) -> Int { @length + cost_per_cable * @cables.size }
+pub fn Chain.cost(self, prices: Prices) -> Int { @length + prices.cable * @cables.size }
 
 // A kind of cable that can carry the load.
 data Usable { stock: Size, plug: Size, socket: Size, length: Int, rating: Int, left: Int }
@@ -93,15 +98,20 @@ fn Search.can_end(self, socket: Size) -> Bool {
 // makes no difference, so only those from `first_extension` on are tried.
 fn Search.extend(edit self, socket: Size, first_extension: Size) {
   adapters = @adapters_needed[socket] else return
+  prices = @request.prices
   missing = max(@request.min_length - @chain.length, 0)
   if missing == 0 and adapters == 0 and not @chain.cables.is_empty() {
-    if @best is none or (@best is some(best) and @chain.cost() < best.cost()) { @best = @chain }
+    if @best is none or (@best is some(best) and @chain.cost(prices) < best.cost(prices)) {
+      @best = @chain
+    }
+
     return
   }
 
   more = max(max(adapters, 1), missing.ceil_div(@usable[0].length))
   if @chain.cables.size + more > @max_cables or @steps == max_steps { return }
-  if @best is some(best) and @chain.cost() + missing + more * cost_per_cable >= best.cost() {
+  if @best is some(best)
+      and @chain.cost(prices) + missing + more * prices.cable >= best.cost(prices) {
     return
   }
 

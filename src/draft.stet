@@ -1,13 +1,9 @@
 // A wiring that the search is still changing. It keeps running totals, so that trying an outlet
 // only takes a walk up to the generator. A box may be unplugged with its branch still attached.
 import ./cabling { Chain }
+import ./prices { Prices, usual }
 import ./site { Bank, Phase, Site, Unit }
 import ./wiring { Cable, Outlet, Run }
-
-// Costs are in centimeters of cable, for each hundredth of an amp between a generator's busiest and
-// idlest phases. So an amp of balance is worth 25 m, and far more beyond the electrician's limit.
-const cost_of_gap = 25
-const cost_of_excess_gap = 2000
 
 // What a unit and its branch ask of the supply. A single-phase unit's current is all in `amps[0]`.
 data Demand { amps: [Int; 3] = [0; 3], main_vocals: Int = 0, backup_vocals: Int = 0 }
@@ -61,25 +57,21 @@ fn Demand.gap(self, unit: Unit) -> Int {
 
 fn excess(site: Site, gap: Int) -> Int { max(gap - (site.limits.max_phase_gap else gap), 0) }
 
-fn gap_cost(site: Site, gap: Int) -> Int {
-  gap * cost_of_gap + excess(site, gap) * cost_of_excess_gap
-}
-
 // `limit` is the most that the run may carry on each phase.
 type Feed { source: Size, bank: Size, phase: Phase?, chain: Chain, limit: Int }
 type Node { feed: Feed?, demand: Demand, free_outlets: List<Int> }
 
 // `nodes` has an item for each of the site's units, and `cables_left` for each kind of cable.
-pub type Draft { nodes: List<Node>, pub readonly cables_left: List<Int> }
+pub type Draft { nodes: List<Node>, pub readonly cables_left: List<Int>, pub prices: Prices }
 
-pub fn Draft.new(site: Site) -> Draft {
+pub fn Draft.new(site: Site, prices: Prices = usual) -> Draft {
   nodes = site.units.map(unit => Node {
     feed: none,
     demand: Demand.of(unit),
     free_outlets: unit.banks.map(bank => Int(bank.count)),
   })
 
-  Draft { nodes, cables_left: site.stock.map(stock => Int(stock.count)) }
+  Draft { nodes, cables_left: site.stock.map(stock => Int(stock.count)), prices }
 }
 
 pub fn Draft.source(self, unit: Size) -> Size? { @nodes[unit].feed?.source }
@@ -112,6 +104,10 @@ pub fn outlet_limit(site: Site, bank: Bank, unit: Size) -> Int {
   }
 }
 
+fn Draft.gap_cost(self, site: Site, gap: Int) -> Int {
+  gap * @prices.gap + excess(site, gap) * @prices.excess_gap
+}
+
 // Why a unit can't be plugged into an outlet.
 pub type Obstacle = no_outlet | other_vocals | overload
 
@@ -141,7 +137,7 @@ pub fn Draft.access(self, site: Site, unit: Size, source: Size, bank: Size) -> A
   (:generator(rating, _) | :box(rating)) = root.kind else panic("equipment has no outlets")
   if is_overloaded or after.peak() > site.limits.allowed(rating) { return :blocked(:overload) }
 
-  :open(gap_cost(site, after.gap(root)) - gap_cost(site, before.gap(root)))
+  :open(@gap_cost(site, after.gap(root)) - @gap_cost(site, before.gap(root)))
 }
 
 // Takes a plugged unit's outlet, cables and current from the supply, or with -1 gives them back.
@@ -198,13 +194,15 @@ pub data Score { unpowered: Int, excess_gap: Int, cost: Int }
 
 pub Score is Ordered
 
+pub fn Score.is_plan(self) -> Bool { @unpowered == 0 and @excess_gap == 0 }
+
 pub fn Draft.score(self, site: Site) -> Score {
   var score = Score { unpowered: @unpowered(site).size, excess_gap: 0, cost: 0 }
   for place, node in @nodes {
-    if node.feed is some(feed) { score.cost += feed.chain.cost() }
+    if node.feed is some(feed) { score.cost += feed.chain.cost(@prices) }
     if site.units[place].kind is :generator(_, _) {
       score.excess_gap += excess(site, @gap(site, place))
-      score.cost += gap_cost(site, @gap(site, place))
+      score.cost += @gap_cost(site, @gap(site, place))
     }
   }
 

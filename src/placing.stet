@@ -63,7 +63,7 @@ fn Placer.plug_directly(
 
   var best: (Candidate, Chain)? = none, best_cost = Int.max_value()
   for candidate in candidates {
-    if candidate.extra + candidate.distance + cabling.cost_per_cable >= best_cost { break }
+    if candidate.extra + candidate.distance + draft.prices.cable >= best_cost { break }
     outlets = site.units[candidate.source].banks[candidate.bank]
     request = Request {
       from: outlets.connector,
@@ -71,6 +71,7 @@ fn Placer.plug_directly(
       min_length: candidate.distance,
       max_length: allowance - draft.path_length(candidate.source),
       load,
+      prices: draft.prices,
     }
 
     var chain = cabling.find(site, left, request) else continue
@@ -81,8 +82,8 @@ fn Placer.plug_directly(
       }
     }
 
-    if candidate.extra + chain.cost() < best_cost {
-      best_cost = candidate.extra + chain.cost()
+    if candidate.extra + chain.cost(draft.prices) < best_cost {
+      best_cost = candidate.extra + chain.cost(draft.prices)
       best = (candidate, chain)
     }
   }

@@ -3,6 +3,7 @@
 import random { Rng }
 import ./draft { Draft }
 import ./placing { Placer }
+import ./prices
 import ./site { Site }
 
 pub type Effort = Int where 1 <= it <= 1000
@@ -85,8 +86,8 @@ fn rework(site: Site, edit draft: Draft, edit placer: Placer) {
   placer.plug_all(site, edit draft, waiting)
 }
 
-fn search(site: Site, rounds: Int, seed: Int) -> Draft {
-  var placer = Placer { rng: random.new(seed) }, current = Draft(site)
+fn search(site: Site, start: Draft, rounds: Int, seed: Int) -> Draft {
+  var placer = Placer { rng: random.new(seed) }, current = start
   var equipment = current.unpowered(site)
   placer.rng.shuffle(edit equipment)
   placer.plug_all(site, edit current, equipment)
@@ -117,10 +118,23 @@ fn search(site: Site, rounds: Int, seed: Int) -> Draft {
   best
 }
 
+// Returns a draft that's at least as good as `start`, at the same prices.
+fn improve(site: Site, start: Draft, rounds: Int) -> Draft {
+  var drafts = List.filled(search_count, start)
+  drafts.parallel_each((seed, edit draft) => draft = search(site, start, rounds, seed))
+  drafts.min_by(draft => draft.score(site)) else panic("there's at least one search")
+}
+
 // Returns the best draft that was found. It may leave equipment out, or have too large a phase gap.
 pub fn best_draft(site: Site, effort: Effort = 1) -> Draft {
   rounds = effort * 400 * site.units.size
-  var drafts = List.filled(search_count, Draft(site))
-  drafts.parallel_each((seed, edit draft) => draft = search(site, rounds, seed))
-  drafts.min_by(draft => draft.score(site)) else panic("there's at least one search")
+  first = improve(site, Draft(site), rounds)
+  if first.score(site).is_plan() { return first }
+
+  // Cables may be scarce, so look longer for any plan at all, and only then for a better one.
+  var second = improve(site, Draft(site, prices.thrifty), 2 * rounds)
+  second.prices = prices.usual
+  if second.score(site).is_plan() { return improve(site, second, rounds) }
+
+  if second.score(site) < first.score(site) { second } else { first }
 }
