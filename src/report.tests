@@ -62,6 +62,11 @@ test "what isn't needed is listed" {
   )
 }
 
+test "outlets with a count of 0 take no number" {
+  site = corner_with(`"phase": 2, "count": 2`, `"phase": 2, "count": 0`)
+  expect outlet_label(site, corner_runs()[4]) == "3: NBR20 L3"
+}
+
 test "spaces around a name don't move its row under another branch" {
   expect report_for(corner_with(`"Subwoofer"`, `"  Subwoofer "`)) == report_for(corner())
   expect report_for(corner_with(`"Corner box"`, `"  Corner box"`)) == report_for(corner())

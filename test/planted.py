@@ -38,7 +38,16 @@ for seed in range(10):
     check(street(seed, generator_count=3, boxes_each=3, headroom=1))
 
 # These seven amplifiers need every cable.
-check(mixed_street(45, [2, 2]))
+tight = mixed_street(45, [2, 2])
+check(tight)
+
+# Saving cables there doesn't leave a stage with its own generator and cables out of balance.
+tight["connectors"]["single_phase"].append("IEC")
+tight["generators"].append({"name": "Stage", "at": [0, 0], "phase_amps": 10, "outlets": [
+    {"connector": "IEC", "amps": 10, "phase": phase, "count": 6} for phase in (1, 2, 3)]})
+tight["equipment"] += [{"name": f"Pedal {n}", "at": [0, 0], "inlet": "IEC", "amps": n / 10} for n in range(1, 7)]
+tight["cables"].append({"name": "Lead", "plug": "IEC", "socket": "IEC", "meters": 2, "amps": 10, "count": 6})
+assert check(tight).live["Stage"].gap() == 0
 
 # These have no spare amp or outlet either. The larger ones are tried with no spare cable, and with
 # one of each kind.
