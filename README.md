@@ -29,7 +29,7 @@ Start from [examples/corner.json](examples/corner.json). Lengths are in meters, 
 | an outlet | `connector`, `amps` and *`count`*. A single-phase outlet needs its `phase`, from 1, unless its supply has only one. |
 | `equipment` | `name`, `at`, `inlet`, `amps` (the most that it draws), and *`role`*, which is `main_vocals` or `backup_vocals`. Give the role to all that a system needs, including its mixer. |
 | `cables` | `name`, `plug` (the end toward the generator), `socket`, `meters`, `amps` and *`count`*. An adapter is a cable whose ends differ. |
-| *`measured`* | `between` (two names) and `meters`, where the real way differs from the calculated one. |
+| *`measured`* | `between` (two names) and `meters`, where the real way differs from the calculated one. It only counts for those two, so enter one for each pair that an obstacle lies between, including boxes. |
 
 ## How it chooses
 Among safe plans, it looks for the lowest total of the cable's length, 5 m for each cable, and 25 m for each amp between a generator's busiest and idlest phases. If it finds none, it searches again for one that saves cables, and then improves that by the same measure.
