@@ -38,10 +38,10 @@ for seed in range(10):
     check(street(seed, generator_count=3, boxes_each=3, headroom=1))
 
 # These seven amplifiers need every cable.
-tight = mixed_street(45, [2, 2])
-check(tight)
+check(mixed_street(45, [2, 2]))
 
-# Saving cables there doesn't leave a stage with its own generator and cables out of balance.
+# Only saving cables solves this street. A stage with its own generator and cables is still balanced.
+tight = mixed_street(12, [1, 2, 3])
 tight["connectors"]["single_phase"].append("IEC")
 tight["generators"].append({"name": "Stage", "at": [0, 0], "phase_amps": 10, "outlets": [
     {"connector": "IEC", "amps": 10, "phase": phase, "count": 6} for phase in (1, 2, 3)]})
