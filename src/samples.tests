@@ -4,6 +4,8 @@ import ./site_file
 import ./wiring { Cable, Outlet, Run }
 
 pub const corner_json: Str = embed "../examples/corner.json"
+pub const tower_json: Str = embed "../test/sites/tower.json"
+pub const shared_strip_json: Str = embed "../test/sites/shared_strip.json"
 
 // The places of the example's units and kinds of cable.
 pub const truck = 0
@@ -24,6 +26,14 @@ pub fn corner() -> Site { site_file.read(corner_json) }
 pub fn corner_with(before: Str, after: Str) -> Site {
   expect corner_json.contains(before)
   site_file.read(corner_json.replace(before, after))
+}
+
+// Fills in a site's empty list of measured ways. Each has two names and the meters between them.
+pub fn with_measured(source: Str, ways: [(Str, Str, Str)]) -> Text {
+  expect source.contains(`"measured": []`)
+  entries =
+    ways.map(((a, b, meters)) => "\{ \"between\": [\"{a}\", \"{b}\"], \"meters\": {meters} }")
+  source.replace(`"measured": []`, "\"measured\": [{entries.join(", ")}]")
 }
 
 fn run(source: Size, outlet: (Size, Size), cables: [(Size, Size)], target: Size) -> Run {
