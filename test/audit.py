@@ -42,12 +42,17 @@ def expect(printed, wanted):
     assert printed == wanted, f"{printed} is printed, and not {wanted}"
 
 
+def measured_way(site, source, target):
+    ends = {source["name"], target["name"]}
+    return next((exact(entry["meters"]) for entry in site.get("measured", []) if set(entry["between"]) == ends), None)
+
+
+def way(site, source, target):
+    return measured_way(site, source, target) or sum(abs(exact(a) - exact(b)) for a, b in zip(source["at"], target["at"]))
+
+
 def needed_length(site, source, target):
-    way = sum(abs(exact(a) - exact(b)) for a, b in zip(source["at"], target["at"]))
-    for entry in site.get("measured", []):
-        if set(entry["between"]) == {source["name"], target["name"]}:
-            way = exact(entry["meters"])
-    return way + exact(site["limits"]["slack_meters"])
+    return way(site, source, target) + exact(site["limits"]["slack_meters"])
 
 
 @dataclass
@@ -157,12 +162,31 @@ class Audit:
         main, backup = ({self.live[name].path[0] for name in self.with_role(role)} for role in VOCALS)
         assert not main & backup, f"both vocal systems depend on {main & backup}"
 
+    def link(self, a, b):
+        """Returns the two ends of each run that links two units, as they were laid, or None if no runs do."""
+        if a not in self.live or b not in self.live or self.live[a].path[0] != self.live[b].path[0]:
+            return None
+        below_fork = set(self.live[a].path) ^ set(self.live[b].path)
+        return [(self.units[unit.path[-2]], self.units[name]) for name, unit in self.live.items() if name in below_fork]
+
+    def detour_warnings(self):
+        for entry in self.site.get("measured", []):
+            (a, b), apart = entry["between"], exact(entry["meters"])
+            runs = self.link(a, b) or []
+            linked = sum(way(self.site, *run) for run in runs)
+            to_measure = [f"{source['name']} to {target['name']}" for source, target in runs
+                          if measured_way(self.site, source, target) is None]
+            if linked < apart and to_measure:
+                yield (f"WARNING: {a} and {b} are {in_meters(apart)} apart as measured, "
+                       f"but the plan links them in {in_meters(linked)}. Measure {', '.join(to_measure)}.")
+
     def summary(self):
         runs, cables = counted(len(self.outlets_taken), "run"), counted(len(self.cables_taken), "cable")
         yield f"POWER PLAN: {runs}, {cables}, {in_meters(self.laid_length())}"
         for role in VOCALS:
             if not self.with_role(role):
                 yield f"WARNING: no equipment is marked as {role.replace('_', ' ')}."
+        yield from self.detour_warnings()
 
     def leftovers(self):
         left = Counter({name: cable.get("count", 1) for name, cable in self.stock.items()})
