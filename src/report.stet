@@ -1,11 +1,23 @@
 // Writes a plan out for the crew: what to lay, what each branch carries, and what a failure costs.
 import decimal
 import unicode
+import ./detours { Shortcut }
 import ./figures { Branch }
 import ./outage
 import ./plan { Plan }
 import ./site { Site, meters_text }
 import ./wiring { Cable, Run }
+
+fn shortcut_warning(plan: Plan, shortcut: Shortcut) -> Text {
+  units = plan.site.units
+  (first, second) = shortcut.measured.between
+  runs = shortcut.unmeasured.map(
+    at => "{units[plan.runs[at].source].name} to {units[plan.runs[at].target].name}"
+  )
+  "WARNING: {units[first].name} and {units[second].name} are "
+    + "{meters_text(shortcut.measured.length)} apart as measured, "
+    + "but the plan links them in {meters_text(shortcut.length)}. Measure {runs.join(", ")}.\n"
+}
 
 fn summary(plan: Plan) -> Text {
   cables = plan.runs.sum(run => run.cables.size).with_noun("cable", "cables")
@@ -19,6 +31,7 @@ fn summary(plan: Plan) -> Text {
     text += "WARNING: no equipment is marked as backup vocals.\n"
   }
 
+  for shortcut in detours.shortcuts(plan) { text += shortcut_warning(plan, shortcut) }
   text
 }
 

@@ -72,7 +72,7 @@ pub spec fn has_matching_connectors(site: Site, run: Run) -> Bool {
 pub spec fn is_long_enough(site: Site, run: Run) -> Bool {
   from = site.units.get(run.source) else return false
   to = site.units.get(run.target) else return false
-  way = site.measured.get((min(run.source, run.target), max(run.source, run.target)))
+  way = site.measured.get((min(run.source, run.target), max(run.source, run.target)))?.length
     else (
       max(from.at.x, to.at.x)
         - min(from.at.x, to.at.x)

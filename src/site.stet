@@ -73,13 +73,16 @@ pub data Limits {
   max_cables_per_run: Count? = none,
 }
 
+// `between` has two places in `Site.units`, in the order that the crew named them.
+pub data MeasuredWay { between: (Size, Size), length: Centimeters }
+
 pub data Site {
   connector_names: List<Text>,
   units: List<Unit>,
   stock: List<Stock>,
   limits: Limits,
   // The ways that the crew measured, by the places of their ends in `units`, with the lower first.
-  measured: Map<(Size, Size), Centimeters> = Map(),
+  measured: Map<(Size, Size), MeasuredWay> = Map(),
 }
 
 pub fn Unit.has_role(self, role: Role) -> Bool { @kind is :equipment(_, own) and own == role }
@@ -99,14 +102,25 @@ pub fn Limits.allowed(self, rating: Centiamps) -> Int {
   rating * @load_percent / 100
 }
 
-// Returns how much cable it takes to join two units, with the slack.
-pub fn Site.needed_length(self, from: Size, to: Size) -> Int {
+pub fn Site.measured_length(self, from: Size, to: Size) -> Centimeters? {
+  @measured.get((min(from, to), max(from, to)))?.length
+}
+
+// Returns how far it is between two units, as measured or else along the streets.
+pub fn Site.way_length(self, from: Size, to: Size) -> Int {
   require from < @units.size and to < @units.size
 
   a = @units[from].at
   b = @units[to].at
   along_streets = (a.x - b.x).abs() + (a.y - b.y).abs()
-  (@measured.get((min(from, to), max(from, to))) else along_streets) + @limits.slack
+  @measured_length(from, to) else along_streets
+}
+
+// Returns how much cable it takes to join two units, with the slack.
+pub fn Site.needed_length(self, from: Size, to: Size) -> Int {
+  require from < @units.size and to < @units.size
+
+  @way_length(from, to) + @limits.slack
 }
 
 pub fn amps_text(centiamps: Int) -> Text {

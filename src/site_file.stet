@@ -3,7 +3,8 @@ import json { Json }
 import scan
 import unicode
 import ./site {
-  Bank, Connector, Count, Limits, Percent, Phase, PhaseCount, Position, Role, Site, Stock, Unit,
+  Bank, Connector, Count, Limits, MeasuredWay, Percent, Phase, PhaseCount, Position, Role, Site,
+  Stock, Unit,
 }
 
 pub data InvalidSite { message: Text }
@@ -262,7 +263,7 @@ fn add_measured(edit into: Site, entry: MeasuredEntry, unit_names: Names) {
     fail InvalidSite { message: "{way} is shorter than a straight line" }
   }
 
-  into.measured[ends] = entry.meters.units
+  into.measured[ends] = MeasuredWay { between: (from, to), length: entry.meters.units }
 }
 
 pub fn read(source: Str) -> Site {
