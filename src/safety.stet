@@ -69,17 +69,21 @@ pub spec fn has_matching_connectors(site: Site, run: Run) -> Bool {
     }
 }
 
-pub spec fn is_long_enough(site: Site, run: Run) -> Bool {
-  from = site.units.get(run.source) else return false
-  to = site.units.get(run.target) else return false
-  way = site.measured.get((min(run.source, run.target), max(run.source, run.target)))?.length
+// How far it is between the ends of a run, without the slack.
+pub spec fn way_of(site: Site, run: Run) -> Int? {
+  from = try site.units.get(run.source)
+  to = try site.units.get(run.target)
+  site.measured.get((min(run.source, run.target), max(run.source, run.target)))?.length
     else (
       max(from.at.x, to.at.x)
         - min(from.at.x, to.at.x)
         + max(from.at.y, to.at.y)
         - min(from.at.y, to.at.y)
     )
-  length_of(site, run) >= way + site.limits.slack
+}
+
+pub spec fn is_long_enough(site: Site, run: Run) -> Bool {
+  way_of(site, run) is some(way) and length_of(site, run) >= way + site.limits.slack
 }
 
 pub spec fn is_within(site: Site, load: Int, rating: Int) -> Bool {
