@@ -1,4 +1,5 @@
 import ./samples { corner, corner_with, portable }
+import ./site_file
 
 test "the example gets a plan" { expect make_plan(corner()).runs.size == 6 }
 
@@ -25,7 +26,37 @@ test "equipment that no outlet or cable can carry" {
 
 test "too little cable" {
   expect make_plan(corner_with("[75, 0]", "[175, 0]")) fails :not_found([
-    "Far speakers is left out: the nearest outlet with room is on Corner box, and the cables left make no suitable run of 132 m.",
+    "Far speakers is left out: the nearest outlet with room is on Corner box, and the cables left make no suitable run of 132 m from NBR20 to NBR20.",
+  ])
+}
+
+const no_adapter_json: Str = embed "../test/sites/no_adapter.json"
+
+fn with_portable_outlets(outlets: Str) -> Text {
+  no_adapter_json.replace(`{ "connector": "CEE16", "amps": 16 }`, outlets)
+}
+
+test "a missing adapter is named by both its connectors" {
+  expect make_plan(site_file.read(no_adapter_json)) fails :not_found([
+    "Tower is left out: the nearest outlet with room is on Portable, and the cables left make no suitable run of 5 m from CEE16 to NBR20.",
+  ])
+}
+
+test "the equipment's own connector is named if an outlet with room has it" {
+  source = with_portable_outlets(
+    `{ "connector": "CEE16", "amps": 16 }, { "connector": "NBR20", "amps": 20 }`
+  )
+  expect make_plan(site_file.read(source.replace("[60, 0]", "[97, 0]"))) fails :not_found([
+    "Tower is left out: the nearest outlet with room is on Portable, and the cables left make no suitable run of 42 m from NBR20 to NBR20.",
+  ])
+}
+
+test "otherwise the first outlet with room is named" {
+  source = with_portable_outlets(
+    `{ "connector": "NBR20", "amps": 5 }, { "connector": "CEE32", "amps": 32 }, { "connector": "CEE16", "amps": 16 }`
+  )
+  expect make_plan(site_file.read(source)) fails :not_found([
+    "Tower is left out: the nearest outlet with room is on Portable, and the cables left make no suitable run of 5 m from CEE32 to NBR20.",
   ])
 }
 
