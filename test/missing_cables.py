@@ -1,0 +1,33 @@
+#!/usr/bin/env python3
+"""Fetches the cable that a refusal asks for, as the crew would, and requires a plan with it."""
+import json
+import os
+import re
+import subprocess
+from collections import Counter
+
+from audit import audit
+from small_sites import small_site
+
+
+def run(site):
+    return subprocess.run([os.environ["PROGRAM"], "-"], input=json.dumps(site), text=True, capture_output=True)
+
+
+fetched = Counter()
+for seed in range(300):
+    site = small_site(seed)
+    site["limits"].pop("max_phase_gap_amps", None)  # A missing cable has to be all that's in the way.
+    left_out = [line for line in run(site).stderr.splitlines() if "is left out" in line]
+    if len(left_out) != 1 or "no suitable run" not in left_out[0]:
+        continue
+
+    asked = re.search(r"run of (\S+) m from (\S+) to (\S+)\.$", left_out[0])
+    assert asked, f"seed {seed}: this doesn't say which cable to fetch: {left_out[0]}"
+    meters, plug, socket = asked.groups()
+    site["cables"].append({"name": "Fetched", "plug": plug, "socket": socket, "meters": float(meters), "amps": 32})
+    again = run(site)
+    assert again.returncode == 0, f"seed {seed}: the cable didn't help: {again.stderr}"
+    audit(site, again.stdout)
+    fetched["an extension" if plug == socket else "an adapter"] += 1
+assert len(fetched) == 2 and min(fetched.values()) >= 10, fetched
