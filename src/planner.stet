@@ -4,11 +4,24 @@ import ./obstacles
 import ./plan { Plan }
 import ./safety
 import ./search { Effort }
-import ./site { Site, amps_text, meters_text }
+import ./site { Connector, Site, amps_text, meters_text }
 import ./wiring { Run }
 
 // The search doesn't try every wiring, so only `impossible` means that there's none.
 pub type NoPlan = impossible(reasons: List<Text>) | not_found(reasons: List<Text>)
+
+// Describes the run that's wanted from a source with room, and asks for an adapter only if it must.
+fn missing_run(site: Site, draft: Draft, source: Size, unit: Size) -> Text {
+  var with_room = List<Connector>()
+  for place, bank in site.units[source].banks {
+    if draft.access(site, unit, source, place) is :open(_) { with_room.push(bank.connector) }
+  }
+
+  inlet = site.units[unit].inlet else panic("equipment has an inlet")
+  outlet = if with_room.has(inlet) { inlet } else { with_room[0] }
+  needed = meters_text(site.needed_length(source, unit))
+  "{needed} from {site.connector_names[outlet.id]} to {site.connector_names[inlet.id]}"
+}
 
 // Describes the obstacle at the outlets that came closest to taking the equipment.
 fn why_left_out(site: Site, draft: Draft, unit: Size) -> Text {
@@ -33,7 +46,7 @@ fn why_left_out(site: Site, draft: Draft, unit: Size) -> Text {
   }
 
   if with_room.min_by(source => site.needed_length(source, unit)) is some(nearest) {
-    needed = meters_text(site.needed_length(nearest, unit))
+    needed = missing_run(site, draft, nearest, unit)
     return "the nearest outlet with room is on {site.units[nearest].name}, and the cables left make no suitable run of {needed}"
   }
 

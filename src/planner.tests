@@ -60,6 +60,16 @@ test "otherwise the first outlet with room is named" {
   ])
 }
 
+test "of two units that are as near, the first is named, though only the other's outlet fits" {
+  source = no_adapter_json
+    .replace("[0, 0]", "[63, 0]")
+    .replace(`"inlet": "NBR20"`, `"inlet": "CEE16"`)
+    .replace(`"plug": "NBR20", "socket": "NBR20"`, `"plug": "CEE32", "socket": "CEE16"`)
+  expect make_plan(site_file.read(source)) fails :not_found([
+    "Tower is left out: the nearest outlet with room is on Truck, and the cables left make no suitable run of 5 m from NBR20 to CEE16.",
+  ])
+}
+
 test "a box that no cable reaches" {
   _ = make_plan(corner_with("[45, 0]", "[49, 0]")) catch e {
     :not_found(reasons) = e else panic("it takes a search to see this")
