@@ -4,7 +4,6 @@
 - **Does "three phases, or separate supply lines" name one thing or two?** Both readings work: a generator has one, two or three lines, each with the same rating. Only one with three can have three-phase outlets.
 - **Which limits does the electrician set?** We chose the share of each rating that may be used and the slack on each run, which have to be given. The gap between a generator's phases, the cable between a generator and a load, and the cables joined in one run may be limited too. Voltage drop, neutral current and switch-on surges aren't calculated.
 - **How far is it between two positions?** A cable can't cut across a block, so we add the distances along x and along y. Where the real way is different, the crew enters what it measured.
-- **Should a measured detour count for nearby units too?** Today it only counts between its two ends. If an amplifier is 15 m from a generator but 200 m by the measured way, the plan may lay 15 m from a strip that stands beside that generator, unless the crew measured that way too. The alternative is to refuse, or warn of, a route that's shorter than a way measured between two of its units.
 - **Do both vocal systems ever share a mixer?** A piece of equipment has one role. If a shared mixer is entered as main vocals, the plan says that the backup is heard when the mixer's generator stops. The alternative is a role for both, which would get a refusal or a warning.
 - **Is all equipment fed between one phase and neutral, or by all three, at one voltage?** We assume so. An outlet across two phases, such as 220 V on a 127/220 V generator, can't be described, and if it's entered on one phase, the other's load is left out. The alternative is to enter voltages and two-phase outlets.
 - **Should load be balanced between generators too?** We only balance one generator's phases, so one may be at its limit while another is idle.
@@ -21,10 +20,13 @@
 7. The printed loads, totals and spare cables, and what's said to fall silent or be heard, are those of the printed cable list.
 8. Each load is counted on the phases that it's really on: all three for three-phase equipment, and otherwise the one that its outlet leads back to.
 9. "No plan is possible" is only said if no wiring keeps these rules.
+10. The crew is warned exactly when the runs that link two measured units add up to less than was measured, and one of those runs wasn't measured. A warning never changes the plan or the exit code.
 
 ## Other rules that a user would notice
 - The same file and effort always give the same plan. A small change to the file may give a very different one.
 - A plan is all or nothing: if any equipment can't be powered, only the reasons are printed. "No plan was found" doesn't mean that there's none.
+- Each measured pair that's cut short gets one warning, in the order of `measured`, after any about vocals. It names the pair in the order of `between`, and the unmeasured runs in the laying list's order and direction.
+- When the cables left make no suitable run, the reason ends with the outlet's connector and the equipment's. Of the nearest unit's outlets with room, it takes one with the equipment's own connector, or else the first that was entered.
 - A generator or a box may go unused.
 - A box stays where it was entered. Every run takes at least one cable, and the search joins at most 500 in one.
 - A cable is single-phase or three-phase at both ends. Something that splits the phases is entered as a box. Boxes and cables are taken to keep L1, L2 and L3 in order.

@@ -29,7 +29,13 @@ Start from [examples/corner.json](examples/corner.json). Lengths are in meters, 
 | an outlet | `connector`, `amps` and *`count`*. A single-phase outlet needs its `phase`, from 1, unless its supply has only one. |
 | `equipment` | `name`, `at`, `inlet`, `amps` (the most that it draws), and *`role`*, which is `main_vocals` or `backup_vocals`. Give the role to all that a system needs, including its mixer. |
 | `cables` | `name`, `plug` (the end toward the generator), `socket`, `meters`, `amps` and *`count`*. An adapter is a cable whose ends differ. |
-| *`measured`* | `between` (two names) and `meters`, where the real way differs from the calculated one. It only counts for those two, so enter one for each pair that an obstacle lies between, including boxes. |
+| *`measured`* | `between` (two names) and `meters`, where the real way differs from the calculated one. It only sets the length of a run between those two, so enter one for each pair that an obstacle lies between, including boxes. |
+
+If a plan links a measured pair through other units in less than was measured, it's still printed, with a warning:
+
+    WARNING: Truck and Tower are 90 m apart as measured, but the plan links them in 15 m. Measure Truck to Strip, Strip to Tower.
+
+Measure those runs, enter them and plan again. The sum is of the runs' ways, without slack, whatever the cables' lengths. There's no warning if all of those runs were measured. **A detour that the plan doesn't contradict in this way goes unnoticed,** as when the two units are on different generators.
 
 ## How it chooses
 Among safe plans, it looks for the lowest total of the cable's length, 5 m for each cable, and 25 m for each amp between a generator's busiest and idlest phases. If it finds none, it searches again for one that saves cables, and then improves that by the same measure.
@@ -51,6 +57,7 @@ The check also relies on a rule that's checked whenever a generator or a box is 
 - No equipment is fed through a cable that's rated below its draw (src/plan.stet).
 - Three-phase equipment is on all three lines of its generator, and other equipment is on one line that its generator has. The generators' loads add up to all that the equipment draws (src/phases.stet).
 - The numbers for the load table are those of the wiring: each load, limit, share used and phase gap. A phase that's left blank carries nothing. The count of spare cables is the number that are in no run (src/figures.stet).
+- A measured pair is picked for a warning exactly if it's in one generator's tree, the ways of the runs that link it add up to less than was measured, and one of those runs wasn't measured. The sum, the runs to measure, and the order of the pairs and the runs are right. Any other measured pair in one tree is linked by at least as much cable as was measured, or only by measured runs (src/detours.stet).
 
 **Proved of a refusal.** When the planner decides that no plan is possible, no wiring at all keeps the rules above (src/obstacles.stet, src/planner.stet). Nothing is proved of "no plan was found".
 
@@ -58,10 +65,12 @@ The check also relies on a rule that's checked whenever a generator or a box is 
 
 **Only tested.** The proofs start from the site as it was read, and stop before the text. So these are only tested:
 - The rest of reading the file: the JSON, the names and connectors, the other numbers, and that a good file is accepted.
-- Turning the plan into text. That includes putting each number in its row and column, the laying list's labels and needed lengths, the totals in the first line, the warnings and the unused units.
-- The wording of the reasons for having no plan, and that the search finds a good plan.
+- Turning the plan into text. That includes putting each number in its row and column, the laying list's labels and needed lengths, the totals in the first line, the warnings about vocals, the wording of those about detours, and the unused units.
+- The wording of the reasons for having no plan, the cable that a reason asks for, and that the search finds a good plan.
 
 The scripts in test/ need python3, and share no code with the program:
 - audit.py lays the cables of a printed plan, checks the rules, and works out every other line of it from the site's file. tampered.py checks that it notices a change to any word or figure in the examples' plans.
 - planted.py has the program solve 98 streets that are known to have a plan, and audits each. They include streets with no spare cable, power strips, three-phase equipment, generators with one or two lines, measured ways and every limit.
+- detours.py audits the warnings for 100 sites with ways measured between any two units.
+- missing_cables.py tries 300 small files. Where a refusal asks for just one run, it adds that cable, and requires a plan.
 - small_sites.py gives the program 200 small files, and tries every wiring of each. The program has to print a plan exactly when there is one, and it has to be the cheapest and pass the audit. src/exhaustive.tests compares the planner with 150 more, judged by the proved check.
