@@ -1,14 +1,16 @@
 # Notes
 
 ## Open questions about the spec
-- **Does "three phases, or separate supply lines" name one thing or two?** Both readings work: a generator has one, two or three lines, each with the same rating. Only one with three can have three-phase outlets.
-- **Which limits does the electrician set?** We chose the share of each rating that may be used and the slack on each run, which have to be given. The gap between a generator's phases, the cable between a generator and a load, and the cables joined in one run may be limited too. Voltage drop, neutral current and switch-on surges aren't calculated.
-- **How far is it between two positions?** A cable can't cut across a block, so we add the distances along x and along y. Where the real way is different, the crew enters what it measured.
-- **Do both vocal systems ever share a mixer?** A piece of equipment has one role. If a shared mixer is entered as main vocals, the plan says that the backup is heard when the mixer's generator stops. The alternative is a role for both, which would get a refusal or a warning.
-- **Is all equipment fed between one phase and neutral, or by all three, at one voltage?** We assume so. An outlet across two phases, such as 220 V on a 127/220 V generator, can't be described, and if it's entered on one phase, the other's load is left out. The alternative is to enter voltages and two-phase outlets.
-- **Should load be balanced between generators too?** We only balance one generator's phases, so one may be at its limit while another is idle.
-- **May cables be joined end to end?** Yes, unless the electrician limits a run to one cable.
-- **What if no equipment is marked as main vocals, or none as backup?** The plan is still made, and begins with a warning.
+None is open. The owner has decided these:
+- **Phases and supply lines.** A generator has one, two or three lines, each with the same rating. Only one with three can have three-phase outlets.
+- **The electrician's limits.** The share of each rating that may be used and the slack on each run have to be given. The gap between a generator's phases, the cable between a generator and a load, and the cables joined in one run may be limited too. Voltage drop, neutral current and switch-on surges aren't calculated.
+- **Distances.** A cable can't cut across a block, so we add the distances along x and along y. Where the real way is different, the crew enters what it measured.
+- **Joined cables.** Cables may be joined end to end, unless the electrician limits a run to one cable.
+- **Unmarked vocals.** If no equipment is marked as main vocals, or none as backup, the plan is still made, and begins with a warning.
+- **Mixers.** Each vocal system needs its own, so there's no role for both. "Heard" only holds if the two systems share no equipment.
+- **Voltage.** A site has one voltage, and nothing is fed across two phases.
+- **Balance.** Load is balanced among each generator's phases, and not between generators, so one may be at its limit while another is idle.
+- **The search** stays bounded, even if it can miss a plan.
 
 ## Rules that must always hold
 1. Every piece of equipment gets power, from exactly one generator, and nothing is fed twice.

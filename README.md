@@ -17,6 +17,8 @@ The first plan begins:
 
 It exits with 0 for a plan, 1 if there's none (and says what's in the way), 2 for bad input, and 3 if the output was lost. The plan is only as good as the numbers entered. It doesn't calculate voltage drop, neutral current or surges, so the electrician still approves it.
 
+"Heard" only holds if the two vocal systems share no equipment, so each needs its own mixer. A site has one voltage, and equipment that's fed across two phases, such as 220 V on a 127/220 V generator, can't be entered.
+
 ## Describing a site
 Start from [examples/corner.json](examples/corner.json). Lengths are in meters, and currents are in amps for each phase, with up to two decimal places. A position, `at`, is `[x, y]`, with x along the street. A run needs the distance along x, plus the distance along y, plus the slack. Fields in *italics* are optional.
 
@@ -38,7 +40,7 @@ If a plan links a measured pair through other units in less than was measured, i
 Measure those runs, enter them and plan again. The sum is of the runs' ways, without slack, whatever the cables' lengths. There's no warning if all of those runs were measured. **A detour that the plan doesn't contradict in this way goes unnoticed,** as when the two units are on different generators.
 
 ## How it chooses
-Among safe plans, it looks for the lowest total of the cable's length, 5 m for each cable, and 25 m for each amp between a generator's busiest and idlest phases. If it finds none, it searches again for one that saves cables, and then improves that by the same measure.
+Among safe plans, it looks for the lowest total of the cable's length, 5 m for each cable, and 25 m for each amp between a generator's busiest and idlest phases. If it finds none, it searches again for one that saves cables, and then improves that by the same measure. Load isn't balanced between generators.
 
 The search doesn't try everything, so it can miss the best plan, or any plan. That's likeliest with no spare cable, or where `max_path_meters` leaves a run's cables to add up to an exact length. It solved all of 200 made-up streets with three or four generators, many power strips and nothing at all to spare. `--effort N` searches N times as long. On four cores, 40 amplifiers take under a second, 200 about 5 seconds, and 540 about half a minute. It takes three or four times as long if the first search finds no plan.
 
