@@ -61,6 +61,7 @@ fn link(checked: Plan, first: Size, second: Size) -> List<Size>? {
   // Both ends climb until they meet. A run comes after the one that feeds it, so one pass will do.
   var a = first, b = second, places = List<Size>()
   for at, run in reverse checked.runs {
+    // `a` and `b` stand in for the two ends, as far as the earlier runs can tell.
     invariant has_climbed(runs, first, a, at) and has_climbed(runs, second, b, at)
     invariant places == range_list(at, runs.size)
       .filter(each => is_fed_through(runs, first, each) != is_fed_through(runs, second, each))
@@ -89,6 +90,8 @@ fn shortcut(checked: Plan, measured: MeasuredWay) -> Shortcut? {
     if checked.site.measured_length(run.source, run.target) is none { unmeasured.push(at) }
   }
 
+  // This step spares the prover a long search.
+  prove is_accurate(checked.site, checked.runs, Shortcut { measured, length, unmeasured })
   if length >= measured.length or unmeasured.is_empty() { return none }
   Shortcut { measured, length, unmeasured }
 }

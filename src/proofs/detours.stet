@@ -16,11 +16,10 @@ proof fn climbs_one_run(site: Site, runs: [Run], start: Int, unit: Int, at: Int)
   claim is_fed_through(runs, start, at) == (runs[at].target == unit)
   claim has_climbed(runs, start, if runs[at].target == unit { runs[at].source } else { unit }, at)
 
-  prove safety.is_connected(site, runs, at)
+  // Nothing is fed twice, so going from a run's target to its source is going one run upstream.
   prove feed_of(runs, runs[at].target) == at
+    and feed_of(runs, runs[at].source) == wiring.upstream_of(runs, at)
 
-  if feed_of(runs, runs[at].source) is some(above) { prove safety.is_connected(site, runs, above) }
-  prove feed_of(runs, runs[at].source) == wiring.upstream_of(runs, at)
   if feed_of(runs, unit) is some(feed) { upstream_is_earlier(runs, feed, at) }
 }
 
