@@ -3,7 +3,7 @@
 ## Open questions about the spec
 None is open. The owner has decided these:
 - **Phases and supply lines.** A generator has one, two or three lines, each with the same rating. Only one with three can have three-phase outlets.
-- **The electrician's limits.** The share of each rating that may be used and the slack on each run have to be given. The gap between a generator's phases, the cable between a generator and a load, and the cables joined in one run may be limited too. Voltage drop, neutral current and switch-on surges aren't calculated.
+- **The electrician's limits.** The share of each rating that may be used and the slack on each run have to be given. The gap between a generator's phases, the cable between a generator and a load, the cables joined in one run and the voltage drop may be limited too. The neutral's current only counts toward the drop, and switch-on surges aren't calculated.
 - **Distances.** A cable can't cut across a block, so we add the distances along x and along y. Where the real way is different, the crew enters what it measured.
 - **Joined cables.** Cables may be joined end to end, unless the electrician limits a run to one cable.
 - **Unmarked vocals.** If no equipment is marked as main vocals, or none as backup, the plan is still made, and begins with a warning.
@@ -23,12 +23,18 @@ None is open. The owner has decided these:
 8. Each load is counted on the phases that it's really on: all three for three-phase equipment, and otherwise the one that its outlet leads back to.
 9. "No plan is possible" is only said if no wiring keeps these rules.
 10. The crew is warned exactly when the runs that link two measured units add up to less than was measured, and one of those runs wasn't measured. A warning never changes the plan or the exit code.
+11. In a printed plan, no equipment loses more voltage than its limit allows, which is the lower of its own and the site's.
+12. The printed volts and drops are those of the printed cable list.
+13. A site with no limit on the drop gets the same wiring and exit code, as fast, whether or not it has `volts` and `mm2`.
 
 ## Other rules that a user would notice
 - The same file and effort always give the same plan. A small change to the file may give a very different one.
 - A plan is all or nothing: if any equipment can't be powered, only the reasons are printed. "No plan was found" doesn't mean that there's none.
 - Each measured pair that's cut short gets one warning, in the order of `measured`, after any about vocals. It names the pair in the order of `between`, and the unmeasured runs in the laying list's order and direction.
 - When the cables left make no suitable run, the reason ends with the outlet's connector and the equipment's. Of the nearest unit's outlets with room, it takes one with the equipment's own connector, or else the first that was entered.
+- If the plan that would be made with no limit on the drop keeps the limits, that's the plan.
+- The best attempt is the one that leaves out the least equipment, then is least over the limit on the phase gap, and then is the fewest volts over the limits on the drop, in all. Equipment that's over its limit there is listed after any other reasons, in the order that it would be laid.
+- With `volts`, a cable needs `mm2` even if its count is 0. The refusal names the first that has none.
 - A generator or a box may go unused.
 - A box stays where it was entered. Every run takes at least one cable, and the search joins at most 500 in one.
 - A cable is single-phase or three-phase at both ends. Something that splits the phases is entered as a box. Boxes and cables are taken to keep L1, L2 and L3 in order.
