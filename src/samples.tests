@@ -28,6 +28,15 @@ pub fn corner_with(before: Str, after: Str) -> Site {
   site_file.read(corner_json.replace(before, after))
 }
 
+// Returns the example's text with a voltage, and a section for each cable.
+pub fn corner_at(volts: Str) -> Text {
+  corner_json
+    .replace(`"limits"`, "\"volts\": {volts}, \"limits\"")
+    .replace(`"Trunk",`, `"Trunk", "mm2": 6,`)
+    .replace(`"Long",`, `"Long", "mm2": 2.5,`)
+    .replace(`"Short",`, `"Short", "mm2": 1.5,`)
+}
+
 // Fills in a site's empty list of measured ways. Each has two names and the meters between them.
 pub fn with_measured(source: Str, ways: [(Str, Str, Str)]) -> Text {
   expect source.contains(`"measured": []`)

@@ -8,6 +8,10 @@ pub type Centimeters = Int where 0 <= it <= 10_000_000
 pub type Coordinate = Int where -10_000_000 <= it <= 10_000_000
 pub type Count = Int where 0 <= it <= 100_000
 pub type Percent = Int where 1 <= it <= 100
+pub type Centivolts = Int where 0 < it <= 10_000_000
+
+// The section of a copper wire, in hundredths of a square millimeter.
+pub type Section = Int where 0 < it <= 10_000_000
 
 // L1, L2 and L3 are numbered from 0.
 pub type Phase = Int where 0 <= it < 3
@@ -63,6 +67,7 @@ pub data Stock {
   length: Centimeters,
   rating: Centiamps,
   count: Count,
+  section: Section? = none,
 } where plug.is_three_phase == socket.is_three_phase
 
 pub data Limits {
@@ -83,6 +88,7 @@ pub data Site {
   limits: Limits,
   // The ways that the crew measured, by the places of their ends in `units`, with the lower first.
   measured: Map<(Size, Size), MeasuredWay> = Map(),
+  volts: Centivolts? = none,  // From line to neutral. With this, every cable has a section.
 }
 
 pub fn Unit.has_role(self, role: Role) -> Bool { @kind is :equipment(_, own) and own == role }
@@ -93,6 +99,10 @@ pub fn Site.has_role(self, role: Role) -> Bool {
 
   @units.any(unit => unit.has_role(role))
 }
+
+// Returns the resistance of one wire, in milliohms, rounded up. Copper has 22.5 for each meter of
+// one square millimeter.
+pub fn Stock.resistance(self) -> Int? { (@length * 45).ceil_div(2 * (try @section)) }
 
 // Returns the most that the electrician allows on something with this rating.
 pub fn Limits.allowed(self, rating: Centiamps) -> Int {

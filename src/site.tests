@@ -30,3 +30,23 @@ test "only a three-phase box has a choice of phases" {
 test "equipment has no outlets" {
   expect wirings(:equipment(1000, :other), each(single, triple)).is_empty()
 }
+
+fn resistance(length: Centimeters, section: Section?) -> Int? {
+  Stock {
+    name: "",
+    plug: single,
+    socket: single,
+    length,
+    rating: 1000,
+    count: 1,
+    section,
+  }.resistance()
+}
+
+test resistance {
+  2000, 250     => 180
+  5000, 400     => 282
+  1, 10_000_000 => 1
+  10_000_000, 1 => 225_000_000
+  2000, none    => none
+}

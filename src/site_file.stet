@@ -12,6 +12,8 @@ pub data InvalidSite { message: Text }
 type Hundredths = Decimal(2)
 type Amps = Hundredths where 0 < it <= 100_000, "must be above 0 and at most 100000"
 type Length = Hundredths where 0 < it <= 100_000, "must be above 0 and at most 100000"
+type Volts = Hundredths where 0 < it <= 100_000, "must be above 0 and at most 100000"
+type Area = Hundredths where 0 < it <= 100_000, "must be above 0 and at most 100000"
 type Slack = Hundredths where 0 <= it <= 100_000, "must be 0 to 100000"
 type Offset = Hundredths where -100_000 <= it <= 100_000, "must be -100000 to 100000"
 type PhaseNumber = Int where 1 <= it <= 3
@@ -30,6 +32,7 @@ fn is_name(text: Str) -> Bool {
 }
 
 data SiteFile {
+  volts: Volts?,
   limits: LimitsEntry,
   connectors: ConnectorsEntry,
   generators: List<GeneratorEntry>,
@@ -81,6 +84,7 @@ data CableEntry {
   meters: Length,
   amps: Amps,
   count: Count = 1,
+  mm2: Area?,
 }
 
 data MeasuredEntry { between: (Name, Name), meters: Length }
@@ -233,6 +237,7 @@ fn CableEntry.stock(self, connectors: Connectors) -> Stock {
     length: @meters.units,
     rating: @amps.units,
     count: @count,
+    section: @mm2?.units,
   }
 }
 
@@ -266,6 +271,13 @@ fn add_measured(edit into: Site, entry: MeasuredEntry, unit_names: Names) {
   into.measured[ends] = MeasuredWay { between: (from, to), length: entry.meters.units }
 }
 
+fn check_drop_fields(described: Site) {
+  if described.volts is none { return }
+  if described.stock.first_where(stock => stock.section is none) is some(stock) {
+    fail InvalidSite { message: "{stock.name}: it needs \"mm2\", since \"volts\" is given" }
+  }
+}
+
 pub fn read(source: Str) -> Site {
   file = json.decode_strict<SiteFile>(source) catch e {
     line = if e.offset is some(offset) { "line {scan.position(source, offset).line}: " } else { "" }
@@ -287,6 +299,7 @@ pub fn read(source: Str) -> Site {
       + file.equipment.map(entry => entry.unit(connectors)),
     stock: file.cables.map(entry => entry.stock(connectors)),
     limits: file.limits.limits(),
+    volts: file.volts?.units,
   }
 
   var unit_names = Names { noun: "generator, box or piece of equipment" }
@@ -294,6 +307,7 @@ pub fn read(source: Str) -> Site {
   for unit in described.units { unit_names.add(unit.name) }
   for stock in described.stock { cable_names.add(stock.name) }
   for entry in file.measured { add_measured(edit described, entry, unit_names) }
+  check_drop_fields(described)
 
   described
 }

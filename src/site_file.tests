@@ -1,9 +1,11 @@
+import ./samples { corner_at }
+
 const corner: Str = embed "../examples/corner.json"
 
 // Returns why the example is refused after a change to its text.
-fn refusal(before: Str, after: Str) -> Text {
-  expect corner.contains(before)
-  _ = read(corner.replace(before, after)) catch e { return e.message }
+fn refusal(before: Str, after: Str, source: Str = corner) -> Text {
+  expect source.contains(before)
+  _ = read(source.replace(before, after)) catch e { return e.message }
   "accepted"
 }
 
@@ -38,6 +40,24 @@ test "the optional limits are read" {
     max_path: 12_000,
     max_cables_per_run: 2,
   }
+}
+
+test "the voltage and the cables' sections are read" {
+  found = read(corner_at("127.5"))
+  expect found.volts == 12_750 and found.stock.map(stock => stock.section) == [600, 250, 150]
+  expect read(corner).volts is none
+}
+
+test "a cable needs its section only if there's a voltage" {
+  expect refusal(`"mm2": 2.5,`, "", corner_at("127"))
+    == `Long: it needs "mm2", since "volts" is given`
+  expect refusal(`"Long",`, `"Long", "mm2": 2.5,`) == "accepted"
+}
+
+test "a voltage or a section is above 0, with up to two decimal places" {
+  bad = each("0", "-1", "1.005", "100000.01")
+  expect refusal("127", bad, corner_at("127")).starts_with(`line 2: "volts": `)
+  expect refusal("2.5", bad, corner_at("127")).contains(`"cables[1].mm2": `)
 }
 
 test "a cable follows the streets, unless the way was measured" {
