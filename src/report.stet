@@ -5,7 +5,8 @@ import ./detours { Shortcut }
 import ./figures { Branch }
 import ./outage
 import ./plan { Plan }
-import ./site { Site, meters_text }
+import ./site { Centivolts, Site, meters_text, volts_text }
+import ./voltage
 import ./wiring { Cable, Run }
 
 fn shortcut_warning(plan: Plan, shortcut: Shortcut) -> Text {
@@ -117,6 +118,21 @@ fn load_table(plan: Plan) -> Text {
     + unicode.format_table(rows, [:left, :right, :right, :right, :right, :right, :right])
 }
 
+fn voltage_table(plan: Plan, volts: Centivolts) -> Text {
+  var rows: List<List<Text>> = [["Equipment", "Volts", "Drop", "Limit"]]
+  for reading in voltage.readings(plan.site, plan.runs) {
+    rows.push([
+      plan.site.units[reading.unit].name,
+      decimal.text(reading.volts, 2),
+      "{decimal.text(reading.drop, 2)}%",
+      "-",
+    ])
+  }
+
+  "VOLTAGE AT FULL LOAD (from {volts_text(volts)})\n"
+    + unicode.format_table(rows, [:left, :right, :right, :right])
+}
+
 table singers(has_main: Bool, has_backup: Bool) -> Str {
   true  | true  => "heard on both vocal systems"
   true  | false => "heard on the main vocals"
@@ -138,5 +154,8 @@ fn outages(plan: Plan) -> Text {
 }
 
 pub fn write(plan: Plan) -> Text {
-  [summary(plan), laying_list(plan), leftovers(plan), load_table(plan), outages(plan)].join("\n")
+  var sections: List<Text> = [summary(plan), laying_list(plan), leftovers(plan), load_table(plan)]
+  if plan.site.volts is some(volts) { sections.push(voltage_table(plan, volts)) }
+  sections.push(outages(plan))
+  sections.join("\n")
 }

@@ -1,4 +1,4 @@
-import ./samples { corner, corner_runs, corner_with }
+import ./samples { corner, corner_at, corner_runs, corner_with }
 import ./site_file
 
 fn report_for(site: Site) -> Text { write(plan.check(site, corner_runs())) }
@@ -40,6 +40,21 @@ test "the whole report" {
       Silent: Spare vocals
 
     """
+}
+
+test "with a voltage, what reaches the equipment follows the loads" {
+  section = """
+    VOLTAGE AT FULL LOAD (from 127 V)
+    Equipment      Volts   Drop  Limit
+    Lead vocals   123.41  2.83%      -
+    Cavaquinho    124.16  2.24%      -
+    Subwoofer     120.47  5.14%      -
+    Far speakers  117.20  7.72%      -
+    Spare vocals  125.80  0.95%      -
+    """
+  expect report_for(site_file.read(corner_at("127")))
+    == report_for(corner()).replace("IF A GENERATOR", "{section}\n\nIF A GENERATOR")
+  expect report_for(site_file.read(corner_at("127.50"))).contains("(from 127.5 V)\n")
 }
 
 test "a missing vocal system is warned of" {

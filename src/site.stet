@@ -141,6 +141,10 @@ pub fn meters_text(centimeters: Int) -> Text {
   "{decimal.text(centimeters, 2).without_trailing_zeros()} m"
 }
 
+pub fn volts_text(centivolts: Int) -> Text {
+  "{decimal.text(centivolts, 2).without_trailing_zeros()} V"
+}
+
 expect amps_text(1250) == "12.5 A" and meters_text(10_000) == "100 m" and amps_text(0) == "0 A"
 
 // A share that isn't a whole number of hundredths is rounded down.

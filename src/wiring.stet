@@ -21,7 +21,7 @@ pub spec fn upstream_of(runs: [Run], at: Int) -> Int? {
   if 0 <= at < runs.size and runs[at].upstream is some(above) and above < at { above } else { none }
 }
 
-fn upstream(runs: [Run], at: Size) -> Size? {
+pub fn upstream(runs: [Run], at: Size) -> Size? {
   require at < runs.size
   claim result == upstream_of(runs, at)
 

@@ -26,8 +26,27 @@ def fixed(number):
     return "%d.%02d" % divmod(math.floor(number * 100), 100)
 
 
+def trimmed(number):
+    return fixed(number).rstrip("0").rstrip(".")
+
+
 def in_meters(length):
-    return fixed(length).rstrip("0").rstrip(".") + " m"
+    return trimmed(length) + " m"
+
+
+def rounded_up(percent):
+    return fixed(Fraction(math.ceil(percent * 100), 100))
+
+
+def milliohms(cable):
+    return math.ceil(exact(22.5) * exact(cable["meters"]) / exact(cable["mm2"]))
+
+
+def counted_current(load, line):
+    """`load` has the current on each line of a run."""
+    if len(load) == 1:
+        return 2 * load[line]
+    return load[line] + max(load[line] - Fraction(sum(load.values()) - load[line], 2), 0)
 
 
 def counted(count, noun):
@@ -36,6 +55,10 @@ def counted(count, noun):
 
 def cells(line):
     return re.split(r" {2,}", line.strip())
+
+
+def rows(lines):
+    return [(len(line) - len(line.lstrip()), cells(line)) for line in lines]
 
 
 def expect(printed, wanted):
@@ -62,6 +85,7 @@ class Live:
     load: dict
     limit: Fraction
     meters: Fraction = 0
+    cables: list = field(default_factory=list)
     feeds: list = field(default_factory=list)
 
     def gap(self):
@@ -134,7 +158,7 @@ class Audit:
         above = self.live[source]
         parts = [outlet] + cables + ([self.boxes[target]] if target in self.boxes else [])
         limit = self.allowed(min(part["amps"] for part in parts))
-        self.live[target] = Live(above.path + [target], dict.fromkeys(phases, 0), limit, above.meters + length)
+        self.live[target] = Live(above.path + [target], dict.fromkeys(phases, 0), limit, above.meters + length, cables)
         above.feeds.append(target)
 
     def lay_all(self, lines):
@@ -149,6 +173,14 @@ class Audit:
             for above in self.live[name].path:
                 for phase in self.live[name].load:
                     self.live[above].load[phase] += exact(unit["amps"])
+
+    def volts_lost(self, name):
+        runs = [self.live[each] for each in self.live[name].path[1:]]
+        return max(sum(sum(map(milliohms, run.cables)) * counted_current(run.load, line) for run in runs)
+                   for line in self.live[name].load) / 1000
+
+    def drop(self, name):
+        return 100 * self.volts_lost(name) / exact(self.site["volts"])
 
     def check_limits(self):
         assert self.most_cables <= self.limits.get("max_cables_per_run", math.inf), "a run has too many cables"
@@ -214,6 +246,14 @@ class Audit:
         for name in self.generators:
             yield from self.branch_rows(name)
 
+    def voltage_table(self):
+        volts = exact(self.site["volts"])
+        yield 0, [f"VOLTAGE AT FULL LOAD (from {trimmed(volts)} V)"]
+        yield 0, ["Equipment", "Volts", "Drop", "Limit"]
+        for name in self.live:
+            if name in self.equipment:
+                yield 0, [name, fixed(max(volts - self.volts_lost(name), 0)), rounded_up(self.drop(name)) + "%", "-"]
+
     def outages(self):
         yield "IF A GENERATOR STOPS"
         for stopped in self.generators:
@@ -225,14 +265,15 @@ class Audit:
 
 def audit(site, report):
     """Only the laying list is taken from the report. All the rest of it has to follow from that."""
-    summary, laying, leftovers, loads, outages = (part.splitlines() for part in report.split("\n\n"))
+    summary, laying, leftovers, *tables, outages = (part.splitlines() for part in report.split("\n\n"))
     found = Audit(site)
     found.lay_all(laying)
     found.check_limits()
+    wanted_tables = [found.load_table()] + ([found.voltage_table()] if "volts" in site else [])
     for printed, wanted in [
         (summary, found.summary()),
         (leftovers, found.leftovers()),
-        ([(len(line) - len(line.lstrip()), cells(line)) for line in loads], found.load_table()),
+        *zip(map(rows, tables), wanted_tables, strict=True),
         (outages, found.outages()),
     ]:
         for pair in zip(printed, wanted, strict=True):

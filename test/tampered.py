@@ -10,9 +10,13 @@ from pathlib import Path
 from audit import audit
 
 
-def planned(name):
-    path = Path(__file__).parent.parent / "examples" / name
-    site, report = json.loads(path.read_text()), subprocess.check_output([os.environ["PROGRAM"], path], text=True)
+def planned(name, volts):
+    site = json.loads((Path(__file__).parent.parent / "examples" / name).read_text())
+    if volts:
+        site["volts"] = volts
+        for cable in site["cables"]:
+            cable["mm2"] = {10: 1.5, 16: 2.5, 20: 2.5, 32: 6}[cable["amps"]]
+    report = subprocess.check_output([os.environ["PROGRAM"], "-"], input=json.dumps(site), text=True)
     audit(site, report)
     return site, report
 
@@ -39,8 +43,8 @@ def slips(report):
     yield report.replace("heard on the backup vocals", "heard on both vocal systems", 1)
 
 
-for example in ["avenue.json", "corner.json"]:
-    site, report = planned(example)
+for example, volts in [("avenue.json", None), ("avenue.json", 127), ("corner.json", None), ("corner.json", 127)]:
+    site, report = planned(example, volts)
     for slip in slips(report):
         assert not passes(site, slip), f"the audit passed this:\n{slip}"
 
