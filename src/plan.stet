@@ -1,6 +1,7 @@
 // The search only proposes a wiring. This check decides, and nothing else can make a Plan.
 import ./safety
 import ./site { Connector, Role, Site }
+import ./voltage
 import ./wiring { Run }
 
 pub type Plan { pub readonly site: Site, pub readonly runs: List<Run> }
@@ -17,6 +18,7 @@ pub type BrokenRule =
   | shared_vocals
   | phase_gap
   | cable_limit
+  | voltage_drop
 
 pub fn check(site: Site, runs: [Run]) -> Plan {
   claim succeeds == safety.is_safe(site, runs)
@@ -32,6 +34,7 @@ pub fn check(site: Site, runs: [Run]) -> Plan {
   if not keeps_vocals_apart(site, runs) { fail BrokenRule.shared_vocals }
   if not keeps_phase_gap(site, runs) { fail BrokenRule.phase_gap }
   if not keeps_cable_limits(site, runs) { fail BrokenRule.cable_limit }
+  if not keeps_drop_limits(site, runs) { fail BrokenRule.voltage_drop }
 
   Plan { site, runs }
 }
@@ -226,6 +229,18 @@ fn keeps_cable_limits(site: Site, runs: [Run]) -> Bool {
     }
 
     if site.limits.max_cables_per_run is some(most) and run.cables.size > most { return false }
+  }
+
+  true
+}
+
+fn keeps_drop_limits(site: Site, runs: [Run]) -> Bool {
+  claim result == safety.keeps_drop_limits(site, runs)
+
+  if runs.all(run => site.drop_limit(run.target) is none) { return true }
+  volts = site.volts else return false
+  for at, loss in voltage.losses(site, runs) {
+    if site.drop_limit(runs[at].target) is some(most) and loss > volts * most { return false }
   }
 
   true

@@ -1,4 +1,7 @@
-import ./samples { corner, corner_runs, corner_with, long, short, truck }
+import ./samples {
+  corner, corner_at, corner_runs, corner_with, long, short, truck, with_max_drop, with_own_max_drop,
+}
+import ./site_file
 import ./wiring { Cable }
 
 fn verdict(site: Site, runs: [Run]) -> BrokenRule? {
@@ -86,4 +89,26 @@ test "the electrician's other limits are kept" {
   expect with_limit(`"max_path_meters": 99.99`) == :cable_limit
   expect with_limit(`"max_cables_per_run": 2`) is none
   expect with_limit(`"max_cables_per_run": 1`) == :cable_limit
+}
+
+fn on_source(source: Str) -> BrokenRule? { verdict(site_file.read(source), corner_runs()) }
+
+test "a drop may equal its limit, and isn't rounded first" {
+  // The spare vocals lose exactly 1.2 V.
+  expect on_source(with_own_max_drop(corner_at("120"), "Spare vocals", "1")) is none
+  expect on_source(with_own_max_drop(corner_at("119.99"), "Spare vocals", "1")) == :voltage_drop
+}
+
+test "neither limit on the drop excuses the other" {
+  expect on_source(with_max_drop(corner_at("127"), "7.72")) is none
+  tight = with_max_drop(corner_at("127"), "7.71")
+  expect on_source(with_own_max_drop(tight, "Far speakers", "10")) == :voltage_drop
+  loose = with_max_drop(corner_at("127"), "10")
+  expect on_source(with_own_max_drop(loose, "Cavaquinho", "2.23")) == :voltage_drop
+}
+
+test "a limit on the drop isn't kept by leaving out the voltage" {
+  var site = corner()
+  site.limits.max_drop = 10_000
+  expect verdict(site, corner_runs()) == :voltage_drop
 }

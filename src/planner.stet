@@ -4,7 +4,8 @@ import ./obstacles
 import ./plan { Plan }
 import ./safety
 import ./search { Effort }
-import ./site { Connector, Site, amps_text, meters_text }
+import ./site { Connector, Site, amps_text, meters_text, percent_text }
+import ./voltage
 import ./wiring { Run }
 
 // The search doesn't try every wiring, so only `impossible` means that there's none.
@@ -75,6 +76,15 @@ fn shortcomings(site: Site, draft: Draft) -> List<Text> {
         and draft.gap(site, place) > most {
       gap = amps_text(draft.gap(site, place))
       reasons.push("{unit.name} has {gap} between its phases, and the limit is {amps_text(most)}.")
+    }
+  }
+
+  for reading in voltage.readings(site, draft.runs(site)) {
+    if reading.limit is some(most) and reading.drop > most {
+      reasons.push(
+        "{site.units[reading.unit].name} would lose {percent_text(reading.drop)} of its voltage, "
+          + "and its limit is {percent_text(most)}."
+      )
     }
   }
 

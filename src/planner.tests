@@ -1,4 +1,4 @@
-import ./samples { corner, corner_with, portable }
+import ./samples { corner, corner_at, corner_with, portable, with_max_drop, with_own_max_drop }
 import ./site_file
 
 test "the example gets a plan" { expect make_plan(corner()).runs.size == 6 }
@@ -112,5 +112,13 @@ test "phases that can't be brought close enough" {
 test "too far from a generator" {
   expect make_plan(corner_with(`"slack`, `"max_path_meters": 80, "slack`)) fails :not_found([
     "Far speakers is left out: each outlet with room would put it over 80 m of cable from its generator.",
+  ])
+}
+
+test "each piece of equipment that loses too much is named, with no trailing zeros" {
+  source = with_own_max_drop(with_max_drop(corner_at("120"), "7"), "Spare vocals", "0.5")
+  expect make_plan(site_file.read(source)) fails :not_found([
+    "Far speakers would lose 8.16% of its voltage, and its limit is 7%.",
+    "Spare vocals would lose 1% of its voltage, and its limit is 0.5%.",
   ])
 }

@@ -125,7 +125,7 @@ fn voltage_table(plan: Plan, volts: Centivolts) -> Text {
       plan.site.units[reading.unit].name,
       decimal.text(reading.volts, 2),
       "{decimal.text(reading.drop, 2)}%",
-      "-",
+      if reading.limit is some(most) { "{decimal.text(most, 2)}%" } else { "-" },
     ])
   }
 

@@ -1,4 +1,4 @@
-import ./samples { corner, corner_at, corner_runs, corner_with }
+import ./samples { corner, corner_at, corner_runs, corner_with, with_max_drop, with_own_max_drop }
 import ./site_file
 
 fn report_for(site: Site) -> Text { write(plan.check(site, corner_runs())) }
@@ -55,6 +55,15 @@ test "with a voltage, what reaches the equipment follows the loads" {
   expect report_for(site_file.read(corner_at("127")))
     == report_for(corner()).replace("IF A GENERATOR", "{section}\n\nIF A GENERATOR")
   expect report_for(site_file.read(corner_at("127.50"))).contains("(from 127.5 V)\n")
+}
+
+test "the limit on the drop that's printed is the one that applies" {
+  source = with_own_max_drop(with_max_drop(corner_at("127"), "10"), "Lead vocals", "3.5")
+  expect report_for(site_file.read(source)).contains("""
+    Equipment      Volts   Drop   Limit
+    Lead vocals   123.41  2.83%   3.50%
+    Cavaquinho    124.16  2.24%  10.00%
+    """)
 }
 
 test "a missing vocal system is warned of" {

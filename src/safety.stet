@@ -1,5 +1,6 @@
 // The rules in NOTES.md, as definitions for the proofs. None of this runs: plan.stet has the check.
 import ./site { Connector, Role, Site }
+import ./voltage { loss_of }
 import ./wiring { Run, depends_on, generator_load_of, length_of, path_length_of, run_load_of }
 
 // A run joins things that the crew owns, and starts at a generator or at a box that's already fed.
@@ -158,6 +159,25 @@ pub spec fn keeps_cable_limits(site: Site, runs: [Run]) -> Bool {
   }
 }
 
+// Whether a loss, in microvolts, is at most this many hundredths of a percent of the voltage.
+pub spec fn is_within_drop(site: Site, loss: Int, limit: Int) -> Bool {
+  site.volts is some(volts) and loss * 10_000 <= (volts * 10_000) * limit
+}
+
+// Equipment keeps both its own limit and the site's.
+pub spec fn keeps_drop_limit(site: Site, runs: [Run], at: Int) -> Bool {
+  run = runs.get(at) else return true
+  unit = site.units.get(run.target) else return true
+  if unit.kind is not :equipment(_, _) { return true }
+  loss = loss_of(site, runs, at)
+  (if unit.max_drop is some(own) { is_within_drop(site, loss, own) } else { true })
+    and (if site.limits.max_drop is some(most) { is_within_drop(site, loss, most) } else { true })
+}
+
+pub spec fn keeps_drop_limits(site: Site, runs: [Run]) -> Bool {
+  every at in 0..runs.size { keeps_drop_limit(site, runs, at) }
+}
+
 pub spec fn is_safe(site: Site, runs: [Run]) -> Bool {
   is_tree(site, runs)
     and powers_all_equipment(site, runs)
@@ -169,4 +189,5 @@ pub spec fn is_safe(site: Site, runs: [Run]) -> Bool {
     and keeps_vocals_apart(site, runs)
     and keeps_phase_gap(site, runs)
     and keeps_cable_limits(site, runs)
+    and keeps_drop_limits(site, runs)
 }

@@ -37,6 +37,17 @@ pub fn corner_at(volts: Str) -> Text {
     .replace(`"Short",`, `"Short", "mm2": 1.5,`)
 }
 
+// Adds a limit on the drop to the whole site.
+pub fn with_max_drop(source: Str, percent: Str) -> Text {
+  source.replace(`"slack`, "\"max_drop_percent\": {percent}, \"slack")
+}
+
+// Adds a limit on the drop to one piece of equipment.
+pub fn with_own_max_drop(source: Str, name: Str, percent: Str) -> Text {
+  expect source.contains(name)
+  source.replace("\"{name}\",", "\"{name}\", \"max_drop_percent\": {percent},")
+}
+
 // Fills in a site's empty list of measured ways. Each has two names and the meters between them.
 pub fn with_measured(source: Str, ways: [(Str, Str, Str)]) -> Text {
   expect source.contains(`"measured": []`)

@@ -13,6 +13,9 @@ pub type Centivolts = Int where 0 < it <= 10_000_000
 // The section of a copper wire, in hundredths of a square millimeter.
 pub type Section = Int where 0 < it <= 10_000_000
 
+// A share of the voltage, in hundredths of a percent.
+pub type DropLimit = Int where 0 < it <= 10_000
+
 // L1, L2 and L3 are numbered from 0.
 pub type Phase = Int where 0 <= it < 3
 pub type PhaseCount = Int where 1 <= it <= 3
@@ -56,8 +59,14 @@ pub fn Bank.suits(self, kind: Kind, inlet: Connector?) -> Bool {
 }
 
 // Anything that stands on the street.
-pub data Unit { name: Text, at: Position, kind: Kind, inlet: Connector?, banks: List<Bank> }
-  where (inlet is none) == (kind is :generator(_, _)) and banks.all(bank => bank.suits(kind, inlet))
+pub data Unit {
+  name: Text,
+  at: Position,
+  kind: Kind,
+  inlet: Connector?,
+  banks: List<Bank>,
+  max_drop: DropLimit? = none,
+} where (inlet is none) == (kind is :generator(_, _)) and banks.all(bank => bank.suits(kind, inlet))
 
 // A number of cables that are alike. The plug is the end that points to the generator.
 pub data Stock {
@@ -76,6 +85,7 @@ pub data Limits {
   max_phase_gap: Centiamps? = none,
   max_path: Centimeters? = none,
   max_cables_per_run: Count? = none,
+  max_drop: DropLimit? = none,
 }
 
 // `between` has two places in `Site.units`, in the order that the crew named them.
@@ -112,6 +122,15 @@ pub fn Limits.allowed(self, rating: Centiamps) -> Int {
   rating * @load_percent / 100
 }
 
+// Returns the lower of a piece of equipment's own limit and the site's. Nothing else has one.
+pub fn Site.drop_limit(self, unit: Size) -> DropLimit? {
+  require unit < @units.size
+
+  if @units[unit].kind is not :equipment(_, _) { return none }
+  own = @units[unit].max_drop else return @limits.max_drop
+  min(own, @limits.max_drop else own)
+}
+
 pub fn Site.measured_length(self, from: Size, to: Size) -> Centimeters? {
   @measured.get((min(from, to), max(from, to)))?.length
 }
@@ -143,6 +162,10 @@ pub fn meters_text(centimeters: Int) -> Text {
 
 pub fn volts_text(centivolts: Int) -> Text {
   "{decimal.text(centivolts, 2).without_trailing_zeros()} V"
+}
+
+pub fn percent_text(hundredths: i128) -> Text {
+  "{decimal.text(hundredths, 2).without_trailing_zeros()}%"
 }
 
 expect amps_text(1250) == "12.5 A" and meters_text(10_000) == "100 m" and amps_text(0) == "0 A"

@@ -14,6 +14,7 @@ type Amps = Hundredths where 0 < it <= 100_000, "must be above 0 and at most 100
 type Length = Hundredths where 0 < it <= 100_000, "must be above 0 and at most 100000"
 type Volts = Hundredths where 0 < it <= 100_000, "must be above 0 and at most 100000"
 type Area = Hundredths where 0 < it <= 100_000, "must be above 0 and at most 100000"
+type Drop = Hundredths where 0 < it <= 100, "must be above 0 and at most 100"
 type Slack = Hundredths where 0 <= it <= 100_000, "must be 0 to 100000"
 type Offset = Hundredths where -100_000 <= it <= 100_000, "must be -100000 to 100000"
 type PhaseNumber = Int where 1 <= it <= 3
@@ -48,6 +49,7 @@ data LimitsEntry {
   max_phase_gap_amps: Amps?,
   max_path_meters: Length?,
   max_cables_per_run: CableLimit?,
+  max_drop_percent: Drop?,
 }
 
 data ConnectorsEntry { single_phase: List<Name> = [], three_phase: List<Name> = [] }
@@ -75,6 +77,7 @@ data EquipmentEntry {
   inlet: Name,
   amps: Amps,
   role: Role = :other,
+  max_drop_percent: Drop?,
 }
 
 data CableEntry {
@@ -220,6 +223,7 @@ fn EquipmentEntry.unit(self, connectors: Connectors) -> Unit {
     kind: :equipment(@amps.units, @role),
     inlet: connectors.find(@inlet, @name),
     banks: [],
+    max_drop: @max_drop_percent?.units,
   }
 }
 
@@ -248,6 +252,7 @@ fn LimitsEntry.limits(self) -> Limits {
     max_phase_gap: @max_phase_gap_amps?.units,
     max_path: @max_path_meters?.units,
     max_cables_per_run: @max_cables_per_run,
+    max_drop: @max_drop_percent?.units,
   }
 }
 
@@ -272,8 +277,13 @@ fn add_measured(edit into: Site, entry: MeasuredEntry, unit_names: Names) {
 }
 
 fn check_drop_fields(described: Site) {
-  if described.volts is none { return }
-  if described.stock.first_where(stock => stock.section is none) is some(stock) {
+  if described.volts is none {
+    needs_volts = `"max_drop_percent" needs "volts", at the top of the file`
+    if described.limits.max_drop is not none { fail InvalidSite { message: needs_volts } }
+    if described.units.first_where(unit => unit.max_drop is not none) is some(unit) {
+      fail InvalidSite { message: "{unit.name}: its {needs_volts}" }
+    }
+  } else if described.stock.first_where(stock => stock.section is none) is some(stock) {
     fail InvalidSite { message: "{stock.name}: it needs \"mm2\", since \"volts\" is given" }
   }
 }

@@ -1,4 +1,4 @@
-import ./samples { corner_at }
+import ./samples { corner_at, with_max_drop, with_own_max_drop }
 
 const corner: Str = embed "../examples/corner.json"
 
@@ -58,6 +58,37 @@ test "a voltage or a section is above 0, with up to two decimal places" {
   bad = each("0", "-1", "1.005", "100000.01")
   expect refusal("127", bad, corner_at("127")).starts_with(`line 2: "volts": `)
   expect refusal("2.5", bad, corner_at("127")).contains(`"cables[1].mm2": `)
+}
+
+test "the lower limit on the drop applies, and only to equipment" {
+  own = with_own_max_drop(
+    with_own_max_drop(corner_at("127"), "Lead vocals", "3.25"),
+    "Subwoofer",
+    "100",
+  )
+  found = read(with_max_drop(own, "7"))
+  expect List.filled_by(8, unit => found.drop_limit(unit))
+    == [none, none, none, 325, 700, 700, 700, 700]
+  expect read(own).drop_limit(6) == 10_000 and read(own).drop_limit(7) is none
+}
+
+test "a limit on the drop needs a voltage" {
+  expect read(with_max_drop(corner, "5")) fails InvalidSite {
+    message: `"max_drop_percent" needs "volts", at the top of the file`,
+  }
+
+  expect read(with_own_max_drop(corner, "Subwoofer", "5")) fails InvalidSite {
+    message: `Subwoofer: its "max_drop_percent" needs "volts", at the top of the file`,
+  }
+}
+
+test "a limit on the drop is above 0 and at most 100, and a box can't have one" {
+  bad = each("0", "100.01", "1.005")
+  expect refusal("77", bad, with_max_drop(corner_at("127"), "77"))
+    .starts_with(`line 2: "limits.max_drop_percent": `)
+  expect refusal("77", bad, with_own_max_drop(corner_at("127"), "Subwoofer", "77"))
+    .starts_with(`line 22: "equipment[3].max_drop_percent": `)
+  expect read(with_own_max_drop(corner_at("127"), "Corner box", "5")) fails InvalidSite { .. }
 }
 
 test "a cable follows the streets, unless the way was measured" {

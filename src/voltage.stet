@@ -1,7 +1,7 @@
 // The voltage that a wiring loses at full load. As in wiring.stet, each spec function defines a
 // term, and the function after it works that out. Losses are in microvolts, which is milliohms
 // times milliamps, so nothing is rounded. The largest that a file can describe don't fit in an Int.
-import ./site { Phase, Site }
+import ./site { DropLimit, Phase, Site }
 import ./wiring { Cable, Run, phase_of, run_load_of, upstream_of }
 
 // 22.5 milliohms for each meter of one square millimeter, rounded up for each cable.
@@ -103,7 +103,7 @@ pub fn losses(site: Site, runs: [Run]) -> List<i128> {
 
 // What reaches a piece of equipment, which is a place in the site's units. `volts` is in hundredths
 // and `drop` in hundredths of a percent, and both are rounded toward the worse.
-pub data Reading { unit: Size, volts: i128, drop: i128 }
+pub data Reading { unit: Size, volts: i128, drop: i128, limit: DropLimit? }
 
 // Returns a reading for each piece of equipment, in the order of the runs, or none without `volts`.
 pub fn readings(site: Site, runs: [Run]) -> List<Reading> {
@@ -116,6 +116,7 @@ pub fn readings(site: Site, runs: [Run]) -> List<Reading> {
       unit,
       volts: max(volts * 10_000 - loss, 0) / 10_000,
       drop: (loss + volts - 1) / volts,
+      limit: site.drop_limit(unit),
     })
   }
 

@@ -31,13 +31,13 @@ test "a unit loses the sum of its runs, on its own line or else on the worst" {
 test "only equipment has a reading, and only with a voltage" {
   found = readings(corner_127(), corner_runs())
   expect found.map(reading => reading.unit) == [3, 5, 6, 7, 4]
-  expect found[0] == Reading { unit: lead_vocals, volts: 12_341, drop: 283 }
+  expect found[0] == Reading { unit: lead_vocals, volts: 12_341, drop: 283, limit: none }
   expect readings(corner(), corner_runs()).is_empty()
 }
 
 test "the volts stop at 0, and the drop doesn't" {
   expect readings(site_file.read(corner_at("5")), corner_runs())[3]
-    == Reading { unit: far_speakers, volts: 0, drop: 19_584 }
+    == Reading { unit: far_speakers, volts: 0, drop: 19_584, limit: none }
 }
 
 test "a loss that's too large for an Int is still exact" {

@@ -42,6 +42,11 @@ def milliohms(cable):
     return math.ceil(exact(22.5) * exact(cable["meters"]) / exact(cable["mm2"]))
 
 
+def drop_limit(site, unit):
+    return min((exact(part["max_drop_percent"]) for part in (site["limits"], unit) if "max_drop_percent" in part),
+               default=None)
+
+
 def counted_current(load, line):
     """`load` has the current on each line of a run."""
     if len(load) == 1:
@@ -191,6 +196,10 @@ class Audit:
         for name in self.generators:
             assert self.live[name].gap() <= exact(self.limits.get("max_phase_gap_amps", 10**9)), f"{name} is uneven"
 
+        for name, unit in self.equipment.items():
+            if limit := drop_limit(self.site, unit):
+                assert self.drop(name) <= limit, f"{name} loses too much voltage"
+
         main, backup = ({self.live[name].path[0] for name in self.with_role(role)} for role in VOCALS)
         assert not main & backup, f"both vocal systems depend on {main & backup}"
 
@@ -252,7 +261,8 @@ class Audit:
         yield 0, ["Equipment", "Volts", "Drop", "Limit"]
         for name in self.live:
             if name in self.equipment:
-                yield 0, [name, fixed(max(volts - self.volts_lost(name), 0)), rounded_up(self.drop(name)) + "%", "-"]
+                left, limit = max(volts - self.volts_lost(name), 0), drop_limit(self.site, self.equipment[name])
+                yield 0, [name, fixed(left), rounded_up(self.drop(name)) + "%", fixed(limit) + "%" if limit else "-"]
 
     def outages(self):
         yield "IF A GENERATOR STOPS"

@@ -14,6 +14,7 @@ def planned(name, volts):
     site = json.loads((Path(__file__).parent.parent / "examples" / name).read_text())
     if volts:
         site["volts"] = volts
+        site["equipment"][0]["max_drop_percent"] = 20
         for cable in site["cables"]:
             cable["mm2"] = {10: 1.5, 16: 2.5, 20: 2.5, 32: 6}[cable["amps"]]
     report = subprocess.check_output([os.environ["PROGRAM"], "-"], input=json.dumps(site), text=True)
@@ -61,3 +62,8 @@ for part, key, kept, broken in [
     assert passes(changed, report), f"the audit refused {key} = {kept}"
     part(changed)[key] = broken
     assert not passes(changed, report), f"the audit passed {key} = {broken}"
+
+# The lead vocals lose 2.83%, once that's rounded up.
+for limit, is_kept in [(2.83, True), (2.82, False)]:
+    site["equipment"][0]["max_drop_percent"] = limit
+    assert passes(site, report.replace("20.00%", f"{limit}%")) == is_kept, f"the audit misjudged a limit of {limit}%"
