@@ -4,7 +4,15 @@ import ./site { Limits, Stock }
 type ConnectorId = Int where 0 <= it < 3
 type Meters = Int where 1 <= it <= 30
 type Few = Int where 0 <= it <= 2
-data Offer { plug: ConnectorId, socket: ConnectorId, meters: Meters, amps: Meters, count: Few }
+
+data Offer {
+  plug: ConnectorId,
+  socket: ConnectorId,
+  meters: Meters,
+  amps: Meters,
+  count: Few,
+  mm2: Meters = 1,
+}
 
 fn connector(id: Size) -> Connector { Connector { id, is_three_phase: false } }
 
@@ -24,6 +32,7 @@ fn site_of(offers: [Offer]) -> Site {
     length: offer.meters * 100,
     rating: offer.amps * 100,
     count: offer.count,
+    section: offer.mm2 * 100,
   })
 
   Site {
@@ -96,6 +105,31 @@ test "short extensions aren't tried once there's no room for the adapter" {
   expect chosen(site_of(offers), Request { ..request(55, to: 1), max_length: 5500 }) == [0, 1]
 }
 
+fn within(meters: Int, milliohms: Int, to: Size = 0) -> Request {
+  Request { ..request(meters, to), wanted_resistance: milliohms }
+}
+
+test "thicker cables are only taken as far as the resistance needs them" {
+  site = site_of([Offer { ..extension(20), mm2: 3 }, Offer { ..extension(20), mm2: 1 }])
+  expect chosen(site, within(40, 900)) == [1, 1]
+  expect chosen(site, within(40, 899)) == [1, 0]
+  expect chosen(site, within(40, 599)) == [0, 0]
+}
+
+test "a longer cable is taken if it has less resistance, even if that's still too much" {
+  site = site_of([extension(10), Offer { ..extension(30), mm2: 6 }])
+  expect chosen(site, within(10, 225)) == [0]
+  expect chosen(site, within(10, 224)) == [1]
+  expect chosen(site, within(10, 0)) == [1]
+}
+
+test "two thick adapters may stand in for a thin one" {
+  site =
+    site_of([adapter(0, 2), Offer { ..adapter(0, 1), mm2: 6 }, Offer { ..adapter(1, 2), mm2: 6 }])
+  expect chosen(site, within(0, 23, to: 2)) == [0]
+  expect chosen(site, within(0, 8, to: 2)) == [1, 2]
+}
+
 test "whatever is chosen fits" (
   offers: List<Offer>,
   meters: Meters,
@@ -155,5 +189,35 @@ test "a large stock gives a run wherever some of its cables were joined to make 
     if rng.chance(0.5) { site.limits.max_cables_per_run = count }
     if rng.chance(0.5) { wanted.max_length = wanted.min_length }
     expect (seed, chosen(site, wanted) is not none) == (seed, true)
+  }
+}
+
+fn resistance_of(offer: Offer) -> Int { (offer.meters * 45).ceil_div(offer.mm2 * 2) }
+
+test "a large stock gives a run within the resistance of some of its cables that were joined" {
+  has_adapters = each(false, true)
+  for seed in 0..3000 {
+    var rng = random.new(seed), socket = 0, meters = 0, milliohms = 0, count = 0
+    var offers = large_stock(edit rng)
+    for edit offer in offers {
+      offer.mm2 = [1, 2, 4, 6][rng.below(4)]
+      if not has_adapters { offer = Offer { ..offer, plug: 0, socket: 0 } }
+    }
+
+    // The steps can run out before a longer string of adapters is found.
+    most = rng.between(1, if has_adapters { 5 } else { 7 })
+    thinnest = rng.between(1, 4)
+    for offer in offers {
+      if offer.plug != socket or offer.mm2 < thinnest or count == most { continue }
+      socket = offer.socket
+      meters += offer.meters
+      milliohms += resistance_of(offer)
+      count += 1
+    }
+
+    if count == 0 { continue }
+
+    found = chosen(site_of(offers), within(meters, milliohms, socket)) else panic("they reach")
+    expect (seed, found.sum(place => resistance_of(offers[place])) <= milliohms) == (seed, true)
   }
 }
