@@ -1,6 +1,6 @@
 // Chooses the cables for one run, from what's left of the stock.
 import ./prices { Prices, usual }
-import ./site { Connector, Site }
+import ./site { Connector, Site, Stock }
 
 // A large stock has too many combinations to try, so the best of the first ones is taken.
 const max_steps = 500
@@ -20,6 +20,14 @@ pub data Request {
 pub data Chain { cables: List<Size>, length: Int }
 
 pub fn Chain.cost(self, prices: Prices) -> Int { @length + prices.cable * @cables.size }
+
+fn milliohms(stock: Stock) -> Int {
+  stock.resistance() else panic("with volts, a cable has a section")
+}
+
+pub fn Chain.resistance(self, site: Site) -> Int {
+  @cables.sum(stock => milliohms(site.stock[stock]))
+}
 
 // A kind of cable that can carry the load. Its resistance is 0 if the request doesn't mind that.
 data Usable {
@@ -234,11 +242,7 @@ pub fn find(site: Site, left: [Int], request: Request) -> Chain? {
       socket: stock.socket.id,
       length: stock.length,
       rating: stock.rating,
-      resistance: if minds_resistance {
-        stock.resistance() else panic("with volts, a cable has a section")
-      } else {
-        0
-      },
+      resistance: if minds_resistance { milliohms(stock) } else { 0 },
       left: left[place],
     })
   }

@@ -1,9 +1,12 @@
 // A wiring that the search is still changing. It keeps running totals, so that trying an outlet
 // only takes a walk up to the generator. A box may be unplugged with its branch still attached.
+import arrays
 import ./cabling { Chain }
 import ./prices { Prices, usual }
 import ./site { Bank, Phase, Site, Unit }
 import ./wiring { Cable, Outlet, Run }
+
+part draft_losses
 
 // What a unit and its branch ask of the supply. A single-phase unit's current is all in `amps[0]`.
 data Demand { amps: [Int; 3] = [0; 3], main_vocals: Int = 0, backup_vocals: Int = 0 }
@@ -57,8 +60,9 @@ fn Demand.gap(self, unit: Unit) -> Int {
 
 fn excess(site: Site, gap: Int) -> Int { max(gap - (site.limits.max_phase_gap else gap), 0) }
 
-// `limit` is the most that the run may carry on each phase.
-type Feed { source: Size, bank: Size, phase: Phase?, chain: Chain, limit: Int }
+// `limit` is the most that the run may carry on each phase. `resistance` is 0 on a site with no
+// volts.
+type Feed { source: Size, bank: Size, phase: Phase?, chain: Chain, limit: Int, resistance: Int }
 type Node { feed: Feed?, demand: Demand, free_outlets: List<Int> }
 
 // `nodes` has an item for each of the site's units, and `cables_left` for each kind of cable.
@@ -163,7 +167,8 @@ pub fn Draft.plug(edit self, site: Site, unit: Size, source: Size, bank: Size, t
     limit = min(limit, site.limits.allowed(site.stock[stock].rating))
   }
 
-  feed = Feed { source, bank, phase: outlets.phase, chain, limit }
+  resistance = if site.volts is none { 0 } else { chain.resistance(site) }
+  feed = Feed { source, bank, phase: outlets.phase, chain, limit, resistance }
   @account(unit, feed, 1)
   @nodes[unit].feed = feed
 }
@@ -189,12 +194,13 @@ pub fn Draft.unpowered(self, site: Site) -> List<Size> {
   units
 }
 
-// Lower is better, and an earlier field counts for more than any later one.
-pub data Score { unpowered: Int, excess_gap: Int, cost: Int }
+// Lower is better, and an earlier field counts for more than any later one. `excess_loss` is in
+// microvolts, and isn't part of the cost.
+pub data Score { unpowered: Int, excess_gap: Int, excess_loss: Int = 0, cost: Int }
 
 pub Score is Ordered
 
-pub fn Score.is_plan(self) -> Bool { @unpowered == 0 and @excess_gap == 0 }
+pub fn Score.is_plan(self) -> Bool { @unpowered == 0 and @excess_gap == 0 and @excess_loss == 0 }
 
 pub fn Draft.score(self, site: Site) -> Score {
   var score = Score { unpowered: @unpowered(site).size, excess_gap: 0, cost: 0 }
@@ -204,6 +210,10 @@ pub fn Draft.score(self, site: Site) -> Score {
       score.excess_gap += excess(site, @gap(site, place))
       score.cost += @gap_cost(site, @gap(site, place))
     }
+  }
+
+  if @prices.excess_drop is not none {
+    score.excess_loss = @excess_losses(site).sum().to_int_clamped(0, Int.max_value())
   }
 
   score

@@ -1,7 +1,9 @@
 import ./samples {
-  corner, corner_box, corner_runs, corner_with, far_speakers, portable, spare_vocals, subwoofer,
-  truck,
+  corner, corner_at, corner_box, corner_runs, corner_with, far_speakers, portable, spare_vocals,
+  subwoofer, truck, with_max_drop,
 }
+import ./site_file
+import ./voltage
 
 fn by_hand(site: Site) -> Draft {
   var draft = Draft(site)
@@ -49,4 +51,43 @@ test "access says what's in the way, or what the balance would cost" {
   draft.unplug(spare_vocals)
   expect draft.access(site, spare_vocals, corner_box, 2) == :blocked(:other_vocals)
   expect draft.access(site, spare_vocals, portable, 0) == :open(0)
+}
+
+fn limited(percent: Str) -> Site { site_file.read(with_max_drop(corner_at("127"), percent)) }
+
+fn minding_drop(site: Site) -> Draft {
+  var draft = by_hand(site)
+  draft.prices.excess_drop = 12_700  // This makes a microvolt cost 1.
+  draft
+}
+
+test "a draft's losses are those of its runs" {
+  site = limited("0.01")
+  excess = by_hand(site).excess_losses(site)
+  for at, loss in voltage.losses(site, corner_runs())[1..] {
+    expect excess[corner_runs()[at + 1].target] == F64(Int(loss) - 12_700)
+  }
+}
+
+test "the score only counts the drop if the prices do" {
+  site = limited("7")
+  expect by_hand(site).score(site).is_plan()
+  expect minding_drop(site).score(site).excess_loss == 9_792_000 - 7 * 1_270_000
+}
+
+test "an outlook allows for what's lost upstream, and for the others on the line" {
+  site = limited("7")
+  var draft = minding_drop(site)
+  draft.unplug(far_speakers)
+  margins = draft.margins(site) else panic("the prices mind the drop")
+  banks = site.units[corner_box].banks
+
+  // On L3, the trunk loses 188 milliohms times 9 A, of the 8.89 V that may be lost.
+  alone = draft.outlook(margins, far_speakers, corner_box, banks[2])
+  expect alone.wanted_resistance(100) == (8_890_000 - 188 * 9000) / 18_000
+  expect alone.cost(399) == 0 and alone.cost(450) == 9_792_000 - 8_890_000
+
+  // On L2, the trunk counts 33.25 A, and the subwoofer loses 4.5 V more in its own run.
+  shared = draft.outlook(margins, far_speakers, corner_box, banks[1])
+  expect shared.cost(0) == 188 * 33_250 + 4_500_000 - 8_890_000
 }

@@ -31,6 +31,7 @@ fn Placer.plug_directly(
   unit: Size,
   surcharge: fn(Size) -> Int?,
 ) -> Bool {
+  margins = draft.margins(site)
   var candidates = List<Candidate>()
   for source, supplier in site.units {
     if supplier.banks.is_empty() { continue }
@@ -38,10 +39,16 @@ fn Placer.plug_directly(
     distance = site.needed_length(source, unit)
     for bank in 0..supplier.banks.size {
       :open(balance) = draft.access(site, unit, source, bank) else continue
+      drop = if margins is some(known) {
+        draft.outlook(known, unit, source, supplier.banks[bank]).cost(0)
+      } else {
+        0
+      }
+
       candidates.push(Candidate {
         source,
         bank,
-        extra: charge + balance + @rng.below(@noise + 1),
+        extra: charge + balance + drop + @rng.below(@noise + 1),
         distance,
       })
     }
@@ -53,18 +60,24 @@ fn Placer.plug_directly(
   inlet = site.units[unit].inlet else panic("a generator is never plugged in")
   allowance = path_allowance(site, draft, unit)
   load = draft.load(unit)
+  is_box = site.units[unit].kind is :box(_)
 
   // A box sometimes gets thicker cables than it needs so far, or nothing more could join it.
-  spare_percent = if site.units[unit].kind is :box(_) and @rng.chance(0.6) {
-    @rng.between(1, 100)
+  spare_percent = if is_box and @rng.chance(0.6) { @rng.between(1, 100) } else { 0 }
+
+  // A run sometimes takes less of the drop than it may, which leaves some for the other runs on its
+  // path, or a little more, which leaves a thick cable for another.
+  drop_percent = if margins is not none and @rng.chance(if is_box { 0.5 } else { 0.1 }) {
+    @rng.between(30, 130)
   } else {
-    0
+    100
   }
 
   var best: (Candidate, Chain)? = none, best_cost = Int.max_value()
   for candidate in candidates {
     if candidate.extra + candidate.distance + draft.prices.cable >= best_cost { break }
     outlets = site.units[candidate.source].banks[candidate.bank]
+    outlook = margins.map(known => draft.outlook(known, unit, candidate.source, outlets))
     request = Request {
       from: outlets.connector,
       to: inlet,
@@ -72,6 +85,7 @@ fn Placer.plug_directly(
       max_length: allowance - draft.path_length(candidate.source),
       load,
       prices: draft.prices,
+      wanted_resistance: outlook?.wanted_resistance(drop_percent),
     }
 
     var chain = cabling.find(site, left, request) else continue
@@ -82,8 +96,10 @@ fn Placer.plug_directly(
       }
     }
 
-    if candidate.extra + chain.cost(draft.prices) < best_cost {
-      best_cost = candidate.extra + chain.cost(draft.prices)
+    var cost = candidate.extra + chain.cost(draft.prices)
+    if outlook is some(drop) { cost += drop.cost(chain.resistance(site)) - drop.cost(0) }
+    if cost < best_cost {
+      best_cost = cost
       best = (candidate, chain)
     }
   }

@@ -1,5 +1,6 @@
 import ./plan
-import ./samples { corner }
+import ./samples { corner, corner_at, with_max_drop }
+import ./site_file
 
 test "the example needs every cable, and gets its best plan" {
   site = corner()
@@ -14,4 +15,9 @@ test "a site with no cables leaves everything out" {
   var site = corner()
   site.stock.clear()
   expect best_draft(site).unpowered(site).size == 5
+}
+
+test "a limit on the drop that's kept anyway changes nothing" {
+  site = site_file.read(with_max_drop(corner_at("127"), "7.72"))
+  expect best_draft(site).runs(site) == best_draft(corner()).runs(corner())
 }

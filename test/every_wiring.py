@@ -7,10 +7,10 @@ import itertools
 import math
 from collections import Counter, namedtuple
 
-from audit import VOCALS, needed_length
+from audit import VOCALS, counted_current, drop_limit, milliohms, needed_length
 
 # A run that reaches its target and fits at both ends. `rating` is the lowest among its parts.
-Run = namedtuple("Run", "cost length rating cables")
+Run = namedtuple("Run", "cost length rating cables milliohms")
 
 
 def hundredths(number):
@@ -33,6 +33,8 @@ class Wirings:
                         for source in self.sources for place, outlet in enumerate(source["outlets"])}
         self.stock = Counter({cable["name"]: cable["count"] for cable in site["cables"]})
         self.runs = {unit["name"]: self.runs_to(unit) for unit in site["boxes"] + site["equipment"]}
+        self.most_microvolts = {unit["name"]: hundredths(limit) * hundredths(site["volts"])
+                                for unit in site["equipment"] if (limit := drop_limit(site, unit))}
         self.cheapest = math.inf
 
     def may_carry(self, load, rating):
@@ -61,7 +63,8 @@ class Wirings:
                     rating = min(part["amps"] for part in [outlet] + chain + ([unit] if "outlets" in unit else []))
                     cables = sorted(cable["name"] for cable in chain)
                     if length >= needed and Counter(cables) <= self.stock:
-                        run = Run(cost(length, len(chain), []), length, rating, tuple(cables))
+                        resistance = sum(map(milliohms, chain)) if "volts" in self.site else 0
+                        run = Run(cost(length, len(chain), []), length, rating, tuple(cables), resistance)
                         found.setdefault((source["name"], place), set()).add(run)
         return {feed: sorted(runs) for feed, runs in found.items()}
 
@@ -103,21 +106,29 @@ class Wirings:
                     or all((generator["name"], role) in roles for role in VOCALS)):
                 return
 
-        wanted = [(name, feed, max(loads[name, line] for line in range(3))) for name, feed in tree.items()]
+        wanted = []
+        for name, feed in tree.items():
+            is_three_phase = self.outlets[feed]["connector"] in self.site["connectors"]["three_phase"]
+            load = {line: loads[name, line] for line in range(3) if is_three_phase or loads[name, line]}
+            milliamps = {line: int(10 * counted_current(load, line)) for line in load}
+            wanted.append((name, feed, max(load.values(), default=0), milliamps))
         self.try_runs(wanted, (), {}, cost(0, 0, gaps))
 
     def try_runs(self, wanted, used, paths, cost_so_far):
-        """`paths` has the cable between each unit that's been wired so far and its generator."""
+        """`paths` has the cable between each unit that's been wired so far and its generator, and each line's loss."""
         if not wanted or cost_so_far >= self.cheapest:
             self.cheapest = min(self.cheapest, cost_so_far)
             return
 
-        name, feed, load = wanted[0]
+        name, feed, load, milliamps = wanted[0]
+        length_above, lost_above = paths.get(feed[0], (0, {}))
         for run in self.runs[name][feed]:
-            path, taken = paths.get(feed[0], 0) + run.length, used + run.cables
+            path, taken = length_above + run.length, used + run.cables
+            lost = {line: lost_above.get(line, 0) + run.milliohms * current for line, current in milliamps.items()}
             if (self.may_carry(load, run.rating) and self.is_within(path, "max_path_meters")
+                    and max(lost.values(), default=0) <= self.most_microvolts.get(name, math.inf)
                     and all(taken.count(cable) <= self.stock[cable] for cable in run.cables)):
-                self.try_runs(wanted[1:], taken, {**paths, name: path}, cost_so_far + run.cost)
+                self.try_runs(wanted[1:], taken, {**paths, name: (path, lost)}, cost_so_far + run.cost)
 
 
 def cheapest_cost(site):

@@ -54,11 +54,13 @@ def small_site(seed):
     }
 
 
-def compare(seed):
+def run_on(site):
+    return subprocess.run([os.environ["PROGRAM"], "-"], input=json.dumps(site), text=True, capture_output=True)
+
+
+def compare(seed, site, run):
     """Returns how the program ended."""
-    site = small_site(seed)
     cheapest = cheapest_cost(site)
-    run = subprocess.run([os.environ["PROGRAM"], "-"], input=json.dumps(site), text=True, capture_output=True)
     if cheapest is None:
         assert (run.returncode, run.stdout) == (1, ""), f"seed {seed}: {run}"
         return run.stderr.splitlines()[0]
@@ -73,5 +75,6 @@ def compare(seed):
 
 if __name__ == "__main__":
     # There's a plan, none is possible, or none was found. Agreeing on just one would show little.
-    endings = Counter(compare(seed) for seed in range(200))
+    sites = enumerate(map(small_site, range(200)))
+    endings = Counter(compare(seed, site, run_on(site)) for seed, site in sites)
     assert len(endings) == 3 and min(endings.values()) >= 30, endings
