@@ -1,6 +1,6 @@
 // These tests run the real main on a simulated machine.
 import server/scenarios { CommandResult, run_command, write_file }
-import ./samples { corner_json, tower_json, with_measured }
+import ./samples { corner_at, corner_json, tower_json, with_measured }
 
 fn with_tool(scene: fn()) {
   scenarios.run(main, autostart: false, files: [("corner.json", corner_json)], scene)
@@ -75,5 +75,200 @@ test "bad input exits with 2" with scenarios {
     expect run_command("latin1.json")
       == CommandResult { exit_code: 2, stderr: "powerplan: the site's file isn't UTF-8\n" }
     expect run_command("").exit_code == 2 and run_command("corner.json --effort 0").exit_code == 2
+  })
+}
+
+const heavy_cable_json: Str = embed "../test/sites/heavy_cable.json"
+const at_the_limit_json: Str = embed "../test/sites/at_the_limit.json"
+const three_lines_json: Str = embed "../test/sites/three_lines.json"
+const delicate_mixer_json: Str = embed "../test/sites/delicate_mixer.json"
+
+fn expect_plan(source: Str, expected: Str) {
+  with_tool(() => {
+    expect run_command("-", input: source) == CommandResult { exit_code: 0, stdout: expected }
+  })
+}
+
+test "a voltage with no limit only adds a section to the plan" with scenarios {
+  with_tool(() => {
+    (before, some(rest)) = run_command("-", input: corner_at("127")).stdout.cut_text("VOLTAGE")
+      else panic("it's printed")
+    (section, some(after)) = rest.cut_text("\n\n") else panic("the outages follow")
+    expect section.contains("Far speakers  117.20  7.72%      -")
+    expect before + after == run_command("corner.json").stdout
+  })
+}
+
+test "the thicker cable goes to the heavier load" with scenarios {
+  expected = """
+    POWER PLAN: 2 runs, 2 cables, 100 m
+    WARNING: no equipment is marked as main vocals.
+    WARNING: no equipment is marked as backup vocals.
+
+    CABLE LAYING LIST
+    From   Outlet       To          Needs  Cables, from the outlet on
+    Truck  1: NBR20 L1  Tower        47 m  Heavy #1 (50 m)
+    Truck  2: NBR20 L1  Cavaquinho   47 m  Orange #1 (50 m)
+
+    Spare cables: 1 x Reel
+    Unused generators and boxes: none
+
+    LOADS IN AMPS (a limit is 80% of the branch's lowest rating)
+    Branch           L1  L2  L3  Limit  Used  Phase gap
+    Truck         13.00   -   -  25.60   51%
+      Tower       10.00   -   -  12.80   79%
+      Cavaquinho   3.00   -   -   8.00   38%
+
+    VOLTAGE AT FULL LOAD (from 127 V)
+    Equipment    Volts   Drop  Limit
+    Tower       121.36  4.45%  5.00%
+    Cavaquinho  124.30  2.13%  5.00%
+
+    IF A GENERATOR STOPS
+    Truck: the singers are NOT HEARD.
+      Silent: Tower
+      Silent: Cavaquinho
+
+    """
+  expect_plan(heavy_cable_json, expected)
+}
+
+test "a drop may equal its limit" with scenarios {
+  expected = """
+    POWER PLAN: 1 run, 2 cables, 40 m
+    WARNING: no equipment is marked as main vocals.
+    WARNING: no equipment is marked as backup vocals.
+
+    CABLE LAYING LIST
+    From      Outlet       To     Needs  Cables, from the outlet on
+    Portable  1: NBR20 L1  Tower   32 m  Yellow #1 (20 m) + Yellow #2 (20 m)
+
+    Spare cables: none
+    Unused generators and boxes: none
+
+    LOADS IN AMPS (a limit is 80% of the branch's lowest rating)
+    Branch       L1  L2  L3  Limit  Used  Phase gap
+    Portable  11.00   -   -  16.00   69%
+      Tower   11.00   -   -  16.00   69%
+
+    VOLTAGE AT FULL LOAD (from 220 V)
+    Equipment   Volts   Drop  Limit
+    Tower      212.08  3.60%  3.60%
+
+    IF A GENERATOR STOPS
+    Portable: the singers are NOT HEARD.
+      Silent: Tower
+
+    """
+  expect_plan(at_the_limit_json, expected)
+}
+
+test "each piece of equipment loses what its own lines do" with scenarios {
+  expected = """
+    POWER PLAN: 5 runs, 5 cables, 120 m
+    WARNING: no equipment is marked as main vocals.
+    WARNING: no equipment is marked as backup vocals.
+
+    CABLE LAYING LIST
+    From       Outlet          To              Needs  Cables, from the outlet on
+    Truck      1: CEE63        Stage box        47 m  Main #1 (50 m)
+    Stage box  1: CEE32        Far box          22 m  Trunk #1 (25 m)
+    Far box    1: CEE16        Subwoofer rack    7 m  Rack lead #1 (10 m)
+    Far box    2: PowerCON L2  Delay            12 m  Blue lead #1 (15 m)
+    Stage box  2: NBR20 L1     Tower            12 m  Yellow #1 (20 m)
+
+    Spare cables: none
+    Unused generators and boxes: none
+
+    LOADS IN AMPS (a limit is 80% of the branch's lowest rating)
+    Branch                   L1     L2    L3  Limit  Used  Phase gap
+    Truck                 19.00  11.50  5.00  50.40   38%      14.00
+      Stage box           19.00  11.50  5.00  50.40   38%
+        Far box            5.00  11.50  5.00  25.60   45%
+          Subwoofer rack   5.00   5.00  5.00  12.80   40%
+          Delay               -   6.50     -  12.80   51%
+        Tower             14.00      -     -  16.00   88%
+
+    VOLTAGE AT FULL LOAD (from 127 V)
+    Equipment        Volts   Drop  Limit
+    Subwoofer rack  122.48  3.56%      -
+    Delay           120.23  5.33%      -
+    Tower           118.59  6.62%      -
+
+    IF A GENERATOR STOPS
+    Truck: the singers are NOT HEARD.
+      Silent: Subwoofer rack
+      Silent: Delay
+      Silent: Tower
+
+    """
+  expect_plan(three_lines_json, expected)
+}
+
+test "a delicate mixer gets a run of its own" with scenarios {
+  expected = """
+    POWER PLAN: 4 runs, 4 cables, 92 m
+
+    CABLE LAYING LIST
+    From      Outlet       To         Needs  Cables, from the outlet on
+    Truck     1: NBR20 L1  Strip       37 m  Orange #1 (40 m)
+    Strip     1: NBR20     Tower        6 m  Short #1 (6 m)
+    Truck     2: NBR20 L1  Mixer       39 m  Orange #2 (40 m)
+    Portable  1: NBR20 L1  Backup PA    4 m  Short #2 (6 m)
+
+    Spare cables: 1 x Short
+    Unused generators and boxes: none
+
+    LOADS IN AMPS (a limit is 80% of the branch's lowest rating)
+    Branch          L1  L2  L3  Limit  Used  Phase gap
+    Truck        10.50   -   -  16.00   66%
+      Strip       9.00   -   -  16.00   57%
+        Tower     9.00   -   -  16.00   57%
+      Mixer       1.50   -   -   8.00   19%
+    Portable      4.00   -   -   4.80   84%
+      Backup PA   4.00   -   -   4.80   84%
+
+    VOLTAGE AT FULL LOAD (from 127 V)
+    Equipment   Volts   Drop  Limit
+    Tower      119.54  5.87%  7.00%
+    Mixer      125.92  0.86%  3.00%
+    Backup PA  126.56  0.35%  7.00%
+
+    IF A GENERATOR STOPS
+    Truck: the singers are heard on the backup vocals.
+      Silent: Tower
+      Silent: Mixer
+    Portable: the singers are heard on the main vocals.
+      Silent: Backup PA
+
+    """
+  expect_plan(delicate_mixer_json, expected)
+}
+
+test "a drop that can't be kept exits with 1, and a missing voltage or section with 2"
+    with scenarios {
+  with_tool(() => {
+    expect run_command("-", input: at_the_limit_json.replace("3.6", "3.59")) == CommandResult {
+      exit_code: 1,
+      stderr: "powerplan: no plan was found, though a higher --effort may find one. In the best attempt:\n"
+        + "  Tower would lose 3.6% of its voltage, and its limit is 3.59%.\n",
+    }
+
+    old_black =
+      `}, { "name": "Old black", "plug": "NBR20", "socket": "NBR20", "meters": 10, "amps": 10 }`
+    expect run_command(
+      "-",
+      input: at_the_limit_json.replace(`"count": 2 }`, `"count": 2 ` + old_black),
+    )
+      == CommandResult {
+        exit_code: 2,
+        stderr: "powerplan: Old black: it needs \"mm2\", since \"volts\" is given\n",
+      }
+
+    expect run_command("-", input: at_the_limit_json.replace(`"volts": 220,`, ""))
+      == CommandResult {
+        exit_code: 2,
+        stderr: "powerplan: \"max_drop_percent\" needs \"volts\", at the top of the file\n",
+      }
   })
 }
