@@ -61,6 +61,13 @@ pub proof fn no_cable_is_too_thin(plan: Plan, at: Size, through: Size, draw: Int
   )
 }
 
+// A plan's table of voltages never shows a drop that's over the limit beside it.
+pub proof fn no_reading_is_over(plan: Plan) {
+  claim every reading in voltage.readings(plan.site, plan.runs) {
+    if reading.limit is some(most) { reading.drop <= most }
+  }
+}
+
 fn is_connected(site: Site, runs: [Run], at: Size) -> Bool {
   require at < runs.size
   claim result == safety.is_connected(site, runs, at)

@@ -126,6 +126,15 @@ pub fn Limits.allowed(self, rating: Centiamps) -> Int {
 pub fn Site.drop_limit(self, unit: Size) -> DropLimit? {
   require unit < @units.size
 
+  spec given = [@units[unit].max_drop, @limits.max_drop]
+  claim if @units[unit].kind is :equipment(_, _) {
+    given.has(result) and every limit in given {
+      if limit is some(most) { result is some(lower) and lower <= most }
+    }
+  } else {
+    result is none
+  }
+
   if @units[unit].kind is not :equipment(_, _) { return none }
   own = @units[unit].max_drop else return @limits.max_drop
   min(own, @limits.max_drop else own)

@@ -276,7 +276,18 @@ fn add_measured(edit into: Site, entry: MeasuredEntry, unit_names: Names) {
   into.measured[ends] = MeasuredWay { between: (from, to), length: entry.meters.units }
 }
 
+// With a voltage every cable has a section, and without one nothing has a limit on the drop.
+spec fn has_what_the_drop_needs(described: Site) -> Bool {
+  if described.volts is none {
+    described.limits.max_drop is none and every unit in described.units { unit.max_drop is none }
+  } else {
+    every stock in described.stock { stock.section is not none }
+  }
+}
+
 fn check_drop_fields(described: Site) {
+  claim succeeds == has_what_the_drop_needs(described)
+
   if described.volts is none {
     needs_volts = `"max_drop_percent" needs "volts", at the top of the file`
     if described.limits.max_drop is not none { fail InvalidSite { message: needs_volts } }
@@ -289,6 +300,8 @@ fn check_drop_fields(described: Site) {
 }
 
 pub fn read(source: Str) -> Site {
+  claim if succeeds { has_what_the_drop_needs(result) }
+
   file = json.decode_strict<SiteFile>(source) catch e {
     line = if e.offset is some(offset) { "line {scan.position(source, offset).line}: " } else { "" }
     fail InvalidSite { message: "{line}{e}" }

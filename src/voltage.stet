@@ -33,6 +33,8 @@ fn resistance(site: Site, run: Run) -> Int {
 // The milliamps that count on one line of a run. A single-phase run's load all comes back by the
 // neutral. A three-phase run's line adds what its load exceeds the mean of the other two by.
 spec fn current_of(site: Site, runs: [Run], at: Int, on: Phase) -> Int {
+  claim result >= 10 * run_load_of(site, runs, at, on) >= 0
+
   load = 10 * run_load_of(site, runs, at, on)
   if phase_of(site, runs, at) is not none { return 2 * load }
   others = run_load_of(site, runs, at, (on + 1) % 3) + run_load_of(site, runs, at, (on + 2) % 3)
@@ -53,6 +55,7 @@ fn current(site: Site, runs: [Run], at: Size, on: Phase) -> Int {
 // What one line loses between the generator and the end of a run.
 spec fn line_loss_of(site: Site, runs: [Run], at: Int, on: Phase) -> Int {
   decreases max(at, 0)
+  claim result >= 0
 
   run = runs.get(at) else return 0
   own = resistance_of(site, run) * current_of(site, runs, at, on)
@@ -81,6 +84,33 @@ pub spec fn loss_of(site: Site, runs: [Run], at: Int) -> Int {
   )
 }
 
+// Whatever its line and however the neutral is counted, equipment is never said to lose less than
+// its own draw does in any one run on its way. This would fail if a sum took the wrong line, or
+// left out a run or a load.
+pub proof fn no_run_is_overlooked(site: Site, runs: [Run], at: Int, through: Int, draw: Int) {
+  require 0 <= at < runs.size and 0 <= through < runs.size
+  require wiring.is_downstream(runs, at, through)
+  require site.units.get(runs[at].target)?.kind is some(:equipment(amps, _)) and amps == draw
+  claim loss_of(site, runs, at) >= resistance_of(site, runs[through]) * 10 * draw
+
+  on = phase_of(site, runs, at) else 0
+  prove range_list(0, runs.size)[at] == at
+  prove draw <= run_load_of(site, runs, through, on)
+  line_loss_counts_each_run(site, runs, at, through, on)
+}
+
+proof fn line_loss_counts_each_run(site: Site, runs: [Run], at: Int, through: Int, on: Phase) {
+  require 0 <= at < runs.size and 0 <= through < runs.size
+  require wiring.is_downstream(runs, at, through)
+  decreases at
+  claim line_loss_of(site, runs, at, on)
+    >= resistance_of(site, runs[through]) * current_of(site, runs, through, on)
+
+  if at != through and upstream_of(runs, at) is some(above) {
+    line_loss_counts_each_run(site, runs, above, through, on)
+  }
+}
+
 // Returns the loss at the end of each run.
 pub fn losses(site: Site, runs: [Run]) -> List<i128> {
   claim result.size == runs.size
@@ -105,11 +135,40 @@ pub fn losses(site: Site, runs: [Run]) -> List<i128> {
 // and `drop` in hundredths of a percent, and both are rounded toward the worse.
 pub data Reading { unit: Size, volts: i128, drop: i128, limit: DropLimit? }
 
+spec fn feeds_equipment(site: Site, runs: [Run], at: Int) -> Bool {
+  runs.get(at) is some(run) and site.units.get(run.target)?.kind is some(:equipment(_, _))
+}
+
+// Whether a reading is the one for the end of a run.
+pub spec fn is_reading_of(site: Site, runs: [Run], at: Int, reading: Reading) -> Bool {
+  run = runs.get(at) else return false
+  volts = site.volts else return false
+  loss = loss_of(site, runs, at)
+  reading.unit == run.target
+    and reading.unit < site.units.size
+    and reading.limit == site.drop_limit(reading.unit)
+    and reading.volts * 10_000 <= max(volts * 10_000 - loss, 0) < (reading.volts + 1) * 10_000
+    and (reading.drop - 1) * volts < loss <= reading.drop * volts
+}
+
+pub spec fn equipment_runs(site: Site, runs: [Run], count: Int) -> [Int] {
+  range_list(0, count).filter(at => feeds_equipment(site, runs, at))
+}
+
 // Returns a reading for each piece of equipment, in the order of the runs, or none without `volts`.
 pub fn readings(site: Site, runs: [Run]) -> List<Reading> {
+  spec wanted = equipment_runs(site, runs, runs.size)
+  claim result.size == if site.volts is none { 0 } else { wanted.size }
+  claim every row, reading in result { is_reading_of(site, runs, wanted[row], reading) }
+
   volts = site.volts else return []
   var found = List<Reading>()
   for at, loss in losses(site, runs) {
+    invariant found.size == equipment_runs(site, runs, at).size
+    invariant every row, reading in found {
+      is_reading_of(site, runs, equipment_runs(site, runs, at)[row], reading)
+    }
+
     unit = runs[at].target
     if site.units[unit].kind is not :equipment(_, _) { continue }
     found.push(Reading {
