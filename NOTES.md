@@ -1,7 +1,9 @@
 # Notes
 
 ## Open questions about the spec
-None is open. The owner has decided these:
+- **Which attempt is "best" when the drop can't be kept?** The ticket doesn't say. We take the one that's the fewest volts over in all, so it may name several pieces that are a little over, where another wiring has just one that's far over.
+
+The owner has decided these:
 - **Phases and supply lines.** A generator has one, two or three lines, each with the same rating. Only one with three can have three-phase outlets.
 - **The electrician's limits.** The share of each rating that may be used and the slack on each run have to be given. The gap between a generator's phases, the cable between a generator and a load, the cables joined in one run and the voltage drop may be limited too. The neutral's current only counts toward the drop, and switch-on surges aren't calculated.
 - **Distances.** A cable can't cut across a block, so we add the distances along x and along y. Where the real way is different, the crew enters what it measured.

@@ -1,6 +1,6 @@
 # Samba rehearsal power plan
 
-Connects a sound crew's amplifiers to its generators with the cables that it owns. It balances each generator's phases, and keeps the main and backup vocals on different generators. It prints a cable laying list, the load on every branch, and what would fall silent if each generator stopped.
+Connects a sound crew's amplifiers to its generators with the cables that it owns. It balances each generator's phases, and keeps the main and backup vocals on different generators. It prints a cable laying list, the load on every branch, and what would fall silent if each generator stopped. Given the voltage, it also prints what reaches each piece of equipment, and keeps any limit on the drop.
 
     stet release -o out/powerplan
     out/powerplan examples/corner.json
@@ -15,7 +15,7 @@ The first plan begins:
     Truck       1: CEE32     Corner box     47 m  Trunk #1 (25 m) + Trunk #2 (25 m)
     Corner box  1: NBR20 L1  Lead vocals     7 m  Short #1 (10 m)
 
-It exits with 0 for a plan, 1 if there's none (and says what's in the way), 2 for bad input, and 3 if the output was lost. The plan is only as good as the numbers entered. It doesn't calculate voltage drop, neutral current or surges, so the electrician still approves it.
+It exits with 0 for a plan, 1 if there's none (and says what's in the way), 2 for bad input, and 3 if the output was lost. The plan is only as good as the numbers entered. It doesn't check the neutral's current or surges, so the electrician still approves it.
 
 "Heard" only holds if the two vocal systems share no equipment, so each needs its own mixer. A site has one voltage, and equipment that's fed across two phases, such as 220 V on a 127/220 V generator, can't be entered.
 
@@ -24,13 +24,14 @@ Start from [examples/corner.json](examples/corner.json). Lengths are in meters, 
 
 | Part | Fields |
 |-|-|
-| `limits` | `load_percent`, the share of every rating that may be used. `slack_meters`, added to every run. *`max_phase_gap_amps`*, between a generator's busiest and idlest phases. *`max_path_meters`*, of cable from a generator to any equipment. *`max_cables_per_run`*, where 1 forbids joining cables. |
+| the top of the file | *`volts`*, the generators' voltage from line to neutral. |
+| `limits` | `load_percent`, the share of every rating that may be used. `slack_meters`, added to every run. *`max_phase_gap_amps`*, between a generator's busiest and idlest phases. *`max_path_meters`*, of cable from a generator to any equipment. *`max_cables_per_run`*, where 1 forbids joining cables. *`max_drop_percent`*, of `volts`, that any equipment may lose, up to 100. |
 | `connectors` | The names of the *`single_phase`* and *`three_phase`* connectors. A plug fits a socket of the same name. |
 | `generators` | `name`, `at`, `phase_amps`, `outlets`, and *`phases`*, which is 1, 2 or (by default) 3 supply lines. |
 | *`boxes`* | `name`, `at`, `inlet` (a connector), `amps` and `outlets`. A power strip is a box too. |
 | an outlet | `connector`, `amps` and *`count`*. A single-phase outlet needs its `phase`, from 1, unless its supply has only one. |
-| `equipment` | `name`, `at`, `inlet`, `amps` (the most that it draws), and *`role`*, which is `main_vocals` or `backup_vocals`. Give the role to all that a system needs, including its mixer. |
-| `cables` | `name`, `plug` (the end toward the generator), `socket`, `meters`, `amps` and *`count`*. An adapter is a cable whose ends differ. |
+| `equipment` | `name`, `at`, `inlet`, `amps` (the most that it draws), and *`role`*, which is `main_vocals` or `backup_vocals`. Give the role to all that a system needs, including its mixer. It may have its own *`max_drop_percent`*, and the lower limit applies. |
+| `cables` | `name`, `plug` (the end toward the generator), `socket`, `meters`, `amps` and *`count`*. An adapter is a cable whose ends differ. *`mm2`* is the section of each copper wire, which every cable needs if there's `volts`. |
 | *`measured`* | `between` (two names) and `meters`, where the real way differs from the calculated one. It only sets the length of a run between those two, so enter one for each pair that an obstacle lies between, including boxes. |
 
 If a plan links a measured pair through other units in less than was measured, it's still printed, with a warning:
@@ -39,10 +40,33 @@ If a plan links a measured pair through other units in less than was measured, i
 
 Measure those runs, enter them and plan again. The sum is of the runs' ways, without slack, whatever the cables' lengths. There's no warning if all of those runs were measured. **A detour that the plan doesn't contradict in this way goes unnoticed,** as when the two units are on different generators.
 
+## Voltage drop
+With `volts`, a section follows the loads, as here for [test/sites/heavy_cable.json](test/sites/heavy_cable.json):
+
+    VOLTAGE AT FULL LOAD (from 127 V)
+    Equipment    Volts   Drop  Limit
+    Tower       121.36  4.45%  5.00%
+    Cavaquinho  124.30  2.13%  5.00%
+
+Everything is taken to draw its full amps at once.
+- A cable's resistance is 22.5 × its meters ÷ its `mm2`, in milliohms, rounded up to a whole milliohm. Its whole length counts, even if the run needs less. A run's resistance is the sum of its cables'.
+- A single-phase run loses its resistance × twice its load, counting everything downstream.
+- On a three-phase run, each line loses the resistance × a current. That's the line's load, plus, for the neutral, any amount by which that load exceeds the mean of the other two. So 19, 11.5 and 5 A count as 29.75, 11.5 and 5 A.
+- Equipment loses the sum over the runs back to its generator, on the line that it's really on. Three-phase equipment takes the largest of its three sums.
+- The drop is that loss as a percentage of `volts`. It may equal its limit, which `load_percent` doesn't scale. It's compared exactly, and printed rounded up. The volts are rounded down, and stop at 0.
+
+**The method is for copper only. It allows for no power factor, no surges and no sag in the generator itself,** and boxes and joints add no resistance. So the real voltage can be lower.
+
+A limit needs `volts`. If no wiring that was tried keeps the limits, it exits with 1, and names each piece of equipment that's over in the best attempt:
+
+    Tower would lose 3.6% of its voltage, and its limit is 3.59%.
+
 ## How it chooses
 Among safe plans, it looks for the lowest total of the cable's length, 5 m for each cable, and 25 m for each amp between a generator's busiest and idlest phases. If it finds none, it searches again for one that saves cables, and then improves that by the same measure. Load isn't balanced between generators.
 
-The search doesn't try everything, so it can miss the best plan, or any plan. That's likeliest with no spare cable, or where `max_path_meters` leaves a run's cables to add up to an exact length. It solved all of 200 made-up streets with three or four generators, many power strips and nothing at all to spare. `--effort N` searches N times as long. On four cores, 40 amplifiers take under a second, 200 about 5 seconds, and 540 about half a minute. It takes three or four times as long if the first search finds no plan.
+That search takes no notice of the drop. If its plan is over a limit on the drop, another search goes on from there, and changes cables, outlets, phases and generators. Among the plans that keep the limits, it uses the same measure.
+
+The search doesn't try everything, so it can miss the best plan, or any plan. That's likeliest with no spare cable, or where `max_path_meters` leaves a run's cables to add up to an exact length. It solved all of 200 made-up streets with three or four generators, many power strips and nothing at all to spare. `--effort N` searches N times as long. On four cores, 40 amplifiers take under a second, 200 about 5 seconds, and 540 about half a minute. It takes three or four times as long if the first search finds no plan. Meeting a limit on the drop takes about 5 seconds for 40 amplifiers, and over a minute for 200. If the limit can barely be kept, or not at all, 40 take 10 to 30 seconds, and a higher effort may find a plan, or a cheaper one.
 
 ## What's proved, and what's tested
 **Checked on every run.** A wiring is only printed after a check, which is proved to pass exactly those that keep these rules (src/safety.stet):
@@ -51,6 +75,7 @@ The search doesn't try everything, so it can miss the best plan, or any plan. Th
 - Each cable and outlet exists and is used at most once. Every joint matches, and every run is long enough.
 - No generator feeds parts of both vocal systems.
 - The limits on the phase gap, the path and the cables in a run are kept.
+- No equipment loses more voltage, by the method above, than its own limit or the site's allows.
 
 The check also relies on a rule that's checked whenever a generator or a box is built (src/site.stet): a three-phase outlet has all three lines of its supply, and a single-phase one has just one, which that supply has. If the search ever proposed a wiring that failed the check, the program would stop with no plan. That it never does is only tested.
 
@@ -59,20 +84,24 @@ The check also relies on a rule that's checked whenever a generator or a box is 
 - No equipment is fed through a cable that's rated below its draw (src/plan.stet).
 - Three-phase equipment is on all three lines of its generator, and other equipment is on one line that its generator has. The generators' loads add up to all that the equipment draws (src/phases.stet).
 - The numbers for the load table are those of the wiring: each load, limit, share used and phase gap. A phase that's left blank carries nothing. The count of spare cables is the number that are in no run (src/figures.stet).
+- The numbers for the voltage table are those of the wiring, rounded as above, with one row for each piece of equipment in the laying list's order. The limit is the lower one, and no drop is over it. No equipment is said to lose less than its own draw does in any one run on its way (src/voltage.stet, src/plan.stet).
 - A measured pair is picked for a warning exactly if it's in one generator's tree, the ways of the runs that link it add up to less than was measured, and one of those runs wasn't measured. The sum, the runs to measure, and the order of the pairs and the runs are right. Any other measured pair in one tree is linked by at least as much cable as was measured, or only by measured runs (src/detours.stet).
 
 **Proved of a refusal.** When the planner decides that no plan is possible, no wiring at all keeps the rules above (src/obstacles.stet, src/planner.stet). Nothing is proved of "no plan was found".
 
-**Proved of the reader.** Once the JSON is decoded, each outlet gets the rating, the count and the phase that were entered, and keeps the rule about lines, or else the file is refused (src/site_file.stet).
+**Proved of the reader.** Once the JSON is decoded, each outlet gets the rating, the count and the phase that were entered, and keeps the rule about lines, or else the file is refused. A file that's accepted has a section for every cable if it has `volts`, and no limit on the drop if it doesn't (src/site_file.stet).
 
 **Only tested.** The proofs start from the site as it was read, and stop before the text. So these are only tested:
 - The rest of reading the file: the JSON, the names and connectors, the other numbers, and that a good file is accepted.
 - Turning the plan into text. That includes putting each number in its row and column, the laying list's labels and needed lengths, the totals in the first line, the warnings about vocals, the wording of those about detours, and the unused units.
-- The wording of the reasons for having no plan, the cable that a reason asks for, and that the search finds a good plan.
+- The wording of the reasons for having no plan, the cable that a reason asks for, the equipment that's blamed for its drop, and that the search finds a good plan.
+- That `volts` and `mm2` don't change the wiring of a site with no limit on the drop.
 
 The scripts in test/ need python3, and share no code with the program:
 - audit.py lays the cables of a printed plan, checks the rules, and works out every other line of it from the site's file. tampered.py checks that it notices a change to any word or figure in the examples' plans.
 - planted.py has the program solve 98 streets that are known to have a plan, and audits each. They include streets with no spare cable, power strips, three-phase equipment, generators with one or two lines, measured ways and every limit.
+- planted_drops.py does the same for 14 streets whose limits on the drop are just what a known wiring loses. Four have about 45 amplifiers and no spare cable.
 - detours.py audits the warnings for 100 sites with ways measured between any two units.
 - missing_cables.py tries 300 small files. Where a refusal asks for just one run, it adds that cable, and requires a plan.
 - small_sites.py gives the program 200 small files, and tries every wiring of each. The program has to print a plan exactly when there is one, and it has to be the cheapest and pass the audit. src/exhaustive.tests compares the planner with 150 more, judged by the proved check.
+- small_drops.py takes 80 more, and requires the same wiring with `volts` as without. For those that have a plan, it lowers a limit on the drop until there's none, and makes that comparison with every wiring at each step.
