@@ -1,6 +1,5 @@
 // A wiring that the search is still changing. It keeps running totals, so that trying an outlet
 // only takes a walk up to the generator. A box may be unplugged with its branch still attached.
-import arrays
 import ./cabling { Chain }
 import ./prices { Prices, usual }
 import ./site { Bank, Phase, Site, Unit }

@@ -11,7 +11,12 @@ const unlimited: Lines = [F64.infinity(); 3]
 // Returns the milliamps that count toward each line's loss, with its share of the neutral.
 fn Demand.currents(self) -> Lines {
   total = @amps[0] + @amps[1] + @amps[2]
-  arrays.map(@amps, load => F64(10 * load + 5 * max(3 * load - total, 0)))
+  var currents = [0.0; 3]
+  for line, load in @amps {
+    currents[line] = F64(10 * load + 5 * max(3 * load - total, 0))
+  }
+
+  currents
 }
 
 // A margin is what may still be lost. Given those at the end of a run, this returns those at its
