@@ -3,6 +3,7 @@
 import json
 import os
 import subprocess
+from pathlib import Path
 
 from audit import audit
 from gauged_streets import gauged_street
@@ -26,6 +27,9 @@ for seed in range(2):
 for seed in range(5):
     check(gauged_street(seed, generator_count=2, boxes_each=2, is_thinned=True))
     check(gauged_street(seed, generator_count=2, boxes_each=2, delicate=1, spare=0.1))
+
+# This has no cable, amp or meter of path to spare either. Only the search that saves cables solves it.
+check(json.loads((Path(__file__).parent / "sites" / "nothing_to_spare.json").read_text()))
 
 # One limit that can't be kept doesn't get the rest of the street blamed.
 hopeless = gauged_street(0, generator_count=2, boxes_each=2, is_thinned=True, spare=0.3)
