@@ -1,7 +1,7 @@
 # Notes
 
 ## Open questions about the spec
-- **Which attempt is "best" when the drop can't be kept?** The ticket doesn't say. We take the one that's the fewest volts over in all, so it may name several pieces that are a little over, where another wiring has just one that's far over.
+None.
 
 The owner has decided these:
 - **Phases and supply lines.** A generator has one, two or three lines, each with the same rating. Only one with three can have three-phase outlets.
@@ -13,6 +13,7 @@ The owner has decided these:
 - **Voltage.** A site has one voltage, and nothing is fed across two phases.
 - **Balance.** Load is balanced among each generator's phases, and not between generators, so one may be at its limit while another is idle.
 - **The search** stays bounded, even if it can miss a plan.
+- **The best attempt,** when the drop can't be kept, is the one that's the fewest volts over in all. So it may name several pieces that are a little over, where another wiring has just one that's far over.
 
 ## Rules that must always hold
 1. Every piece of equipment gets power, from exactly one generator, and nothing is fed twice.
@@ -28,6 +29,8 @@ The owner has decided these:
 11. In a printed plan, no equipment loses more voltage than its limit allows, which is the lower of its own and the site's.
 12. The printed volts and drops are those of the printed cable list.
 13. A site with no limit on the drop gets the same wiring and exit code, as fast, whether or not it has `volts` and `mm2`.
+14. In a printed plan, tied equipment gets its power from the generator that the crew named, directly or through boxes.
+15. Nothing that's done for ties changes the output, the exit code or the speed for a site that has none.
 
 ## Other rules that a user would notice
 - The same file and effort always give the same plan. A small change to the file may give a very different one.
@@ -37,6 +40,9 @@ The owner has decided these:
 - If the plan that would be made with no limit on the drop keeps the limits, that's the plan.
 - The best attempt is the one that leaves out the least equipment, then is least over the limit on the phase gap, and then is the fewest volts over the limits on the drop, in all. Equipment that's over its limit there is listed after any other reasons, in the order that it would be laid.
 - With `volts`, a cable needs `mm2` even if its count is 0. The refusal names the first that has none.
+- A tie excuses no other rule. If parts of both vocal systems are tied to one generator, there's no plan.
+- A reason names tied equipment as "Cavaquinho (tied to Inverter)", spelling the generator as its own entry does. The rest is worded as for other equipment, but the outlets in a reason for leaving it out are only those that its generator feeds in the best attempt.
+- A blank `generator` is refused, like any other name that isn't a generator's.
 - A generator or a box may go unused.
 - A box stays where it was entered. Every run takes at least one cable, and the search joins at most 500 in one.
 - A cable is single-phase or three-phase at both ends. Something that splits the phases is entered as a box. Boxes and cables are taken to keep L1, L2 and L3 in order.
