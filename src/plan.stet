@@ -16,6 +16,7 @@ pub type BrokenRule =
   | overloaded_run
   | overloaded_generator
   | shared_vocals
+  | wrong_generator
   | phase_gap
   | cable_limit
   | voltage_drop
@@ -32,6 +33,7 @@ pub fn check(site: Site, runs: [Run]) -> Plan {
   if not overloads_no_run(site, runs) { fail BrokenRule.overloaded_run }
   if not overloads_no_generator(site, runs) { fail BrokenRule.overloaded_generator }
   if not keeps_vocals_apart(site, runs) { fail BrokenRule.shared_vocals }
+  if not keeps_ties(site, runs) { fail BrokenRule.wrong_generator }
   if not keeps_phase_gap(site, runs) { fail BrokenRule.phase_gap }
   if not keeps_cable_limits(site, runs) { fail BrokenRule.cable_limit }
   if not keeps_drop_limits(site, runs) { fail BrokenRule.voltage_drop }
@@ -205,6 +207,17 @@ fn keeps_vocals_apart(site: Site, runs: [Run]) -> Bool {
     if supplies(site, runs, unit, :main_vocals) and supplies(site, runs, unit, :backup_vocals) {
       return false
     }
+  }
+
+  true
+}
+
+fn keeps_ties(site: Site, runs: [Run]) -> Bool {
+  claim result == safety.keeps_ties(site, runs)
+
+  for at, run in runs {
+    generator = site.units[run.target].tied_to else continue
+    if wiring.generator(runs, at) != generator { return false }
   }
 
   true

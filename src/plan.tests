@@ -1,5 +1,6 @@
 import ./samples {
-  corner, corner_at, corner_runs, corner_with, long, short, truck, with_max_drop, with_own_max_drop,
+  cavaquinho, corner, corner_at, corner_runs, corner_with, long, portable, short, spare_vocals,
+  truck, with_max_drop, with_own_max_drop,
 }
 import ./site_file
 import ./wiring { Cable }
@@ -80,6 +81,19 @@ test "a thin cable in the middle of a run limits all of it" {
 test "no part of the backup may share a generator with the main vocals" {
   expect on_site(`"amps": 3.5`, `"amps": 3.5, "role": "main_vocals"`) is none
   expect on_site(`"amps": 3.5`, `"amps": 3.5, "role": "backup_vocals"`) == :shared_vocals
+}
+
+fn with_tie(unit: Size, generator: Size) -> BrokenRule? {
+  var site = corner()
+  site.units[unit].tied_to = generator
+  verdict(site, corner_runs())
+}
+
+test "tied equipment is fed by its generator, directly or through a box" {
+  expect with_tie(spare_vocals, portable) is none
+  expect with_tie(spare_vocals, truck) == :wrong_generator
+  expect with_tie(cavaquinho, truck) is none
+  expect with_tie(cavaquinho, portable) == :wrong_generator
 }
 
 test "the electrician's other limits are kept" {

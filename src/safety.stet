@@ -135,6 +135,14 @@ pub spec fn keeps_vocals_apart(site: Site, runs: [Run]) -> Bool {
   }
 }
 
+pub spec fn keeps_ties(site: Site, runs: [Run]) -> Bool {
+  every at in 0..runs.size {
+    if site.units.get(runs[at].target) is some(unit) and unit.tied_to is some(generator) {
+      depends_on(runs, at, generator)
+    }
+  }
+}
+
 pub spec fn keeps_phase_gap(site: Site, runs: [Run]) -> Bool {
   gap = site.limits.max_phase_gap else return true
   every unit in 0..site.units.size {
@@ -187,6 +195,7 @@ pub spec fn is_safe(site: Site, runs: [Run]) -> Bool {
     and overloads_no_run(site, runs)
     and overloads_no_generator(site, runs)
     and keeps_vocals_apart(site, runs)
+    and keeps_ties(site, runs)
     and keeps_phase_gap(site, runs)
     and keeps_cable_limits(site, runs)
     and keeps_drop_limits(site, runs)

@@ -66,6 +66,7 @@ pub data Unit {
   inlet: Connector?,
   banks: List<Bank>,
   max_drop: DropLimit? = none,
+  tied_to: Size? = none,  // The place in `Site.units` of the generator that has to feed it.
 } where (inlet is none) == (kind is :generator(_, _)) and banks.all(bank => bank.suits(kind, inlet))
 
 // A number of cables that are alike. The plug is the end that points to the generator.
