@@ -8,7 +8,14 @@ import ./wiring { Cable, Outlet, Run }
 part draft_losses
 
 // What a unit and its branch ask of the supply. A single-phase unit's current is all in `amps[0]`.
-data Demand { amps: [Int; 3] = [0; 3], main_vocals: Int = 0, backup_vocals: Int = 0 }
+// `tied` counts the equipment that's tied, and `tie_sum` adds up the places of its generators.
+data Demand {
+  amps: [Int; 3] = [0; 3],
+  main_vocals: Int = 0,
+  backup_vocals: Int = 0,
+  tied: Int = 0,
+  tie_sum: Int = 0,
+}
 
 fn Demand.of(unit: Unit) -> Demand {
   :equipment(draw, role) = unit.kind else return Demand {}
@@ -17,7 +24,14 @@ fn Demand.of(unit: Unit) -> Demand {
     amps: [draw, others, others],
     main_vocals: if role == :main_vocals { 1 } else { 0 },
     backup_vocals: if role == :backup_vocals { 1 } else { 0 },
+    tied: if unit.tied_to is none { 0 } else { 1 },
+    tie_sum: unit.tied_to else 0,
   }
+}
+
+// All the ties in a branch are to one generator, so that's their mean.
+fn Demand.tied_to(self) -> Size? {
+  if @tied == 0 { none } else { @tie_sum / @tied }
 }
 
 fn Demand.peak(self) -> Int { max(@amps[0], max(@amps[1], @amps[2])) }
@@ -39,6 +53,8 @@ fn Demand.plus(self, other: Demand, times: Int = 1) -> Demand {
     ],
     main_vocals: @main_vocals + other.main_vocals * times,
     backup_vocals: @backup_vocals + other.backup_vocals * times,
+    tied: @tied + other.tied * times,
+    tie_sum: @tie_sum + other.tie_sum * times,
   }
 }
 
@@ -80,6 +96,9 @@ pub fn Draft.new(site: Site, prices: Prices = usual) -> Draft {
 pub fn Draft.source(self, unit: Size) -> Size? { @nodes[unit].feed?.source }
 pub fn Draft.load(self, unit: Size) -> Int { @nodes[unit].demand.peak() }
 
+// Returns the generator that has to feed a unit, because of a tie in its branch.
+pub fn Draft.tied_to(self, unit: Size) -> Size? { @nodes[unit].demand.tied_to() }
+
 // Returns the generator that feeds a unit, or else the unplugged unit at the top of its branch.
 pub fn Draft.root(self, unit: Size) -> Size {
   var top = unit
@@ -112,7 +131,7 @@ fn Draft.gap_cost(self, site: Site, gap: Int) -> Int {
 }
 
 // Why a unit can't be plugged into an outlet.
-pub type Obstacle = no_outlet | other_vocals | overload
+pub type Obstacle = no_outlet | other_generator | other_vocals | overload
 
 // `open` has what the change in balance would cost.
 pub type Access = open(Int) | blocked(Obstacle)
@@ -135,6 +154,12 @@ pub fn Draft.access(self, site: Site, unit: Size, source: Size, bank: Size) -> A
 
   root = site.units[top]
   before = @nodes[top].demand
+  if added.tied_to() is some(wanted) {
+    // An unplugged box can still go to any generator, unless its branch has a tie already.
+    supplier = if root.kind is :generator(_, _) { top } else { before.tied_to() else wanted }
+    if supplier != wanted { return :blocked(:other_generator) }
+  }
+
   after = before.plus(added)
   if after.main_vocals > 0 and after.backup_vocals > 0 { return :blocked(:other_vocals) }
   (:generator(rating, _) | :box(rating)) = root.kind else panic("equipment has no outlets")

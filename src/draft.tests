@@ -1,6 +1,6 @@
 import ./samples {
-  corner, corner_at, corner_box, corner_runs, corner_with, far_speakers, portable, spare_vocals,
-  subwoofer, truck, with_max_drop,
+  cavaquinho, corner, corner_at, corner_box, corner_runs, corner_with, far_speakers, portable,
+  spare_vocals, subwoofer, tied_corner, truck, with_max_drop,
 }
 import ./site_file
 import ./voltage
@@ -51,6 +51,30 @@ test "access says what's in the way, or what the balance would cost" {
   draft.unplug(spare_vocals)
   expect draft.access(site, spare_vocals, corner_box, 2) == :blocked(:other_vocals)
   expect draft.access(site, spare_vocals, portable, 0) == :open(0)
+}
+
+test "tied equipment only has access to what its generator feeds" {
+  site = tied_corner([("Cavaquinho", "Portable"), ("Far speakers", "Truck")])
+  var draft = by_hand(site)
+  for unit in [cavaquinho, far_speakers, spare_vocals] { draft.unplug(unit) }
+  expect draft.access(site, cavaquinho, corner_box, 2) == :blocked(:other_generator)
+  expect draft.access(site, cavaquinho, portable, 0) is :open(_)
+  expect draft.access(site, far_speakers, corner_box, 2) is :open(_)
+  expect draft.access(site, far_speakers, portable, 0) == :blocked(:other_generator)
+}
+
+test "an unplugged box is tied for as long as any of its branch is" {
+  site =
+    tied_corner([("Cavaquinho", "Portable"), ("Subwoofer", "Truck"), ("Far speakers", "Truck")])
+  var draft = by_hand(site)
+  for unit in [cavaquinho, corner_box, far_speakers] { draft.unplug(unit) }
+  expect draft.tied_to(corner_box) == truck
+  expect draft.access(site, cavaquinho, corner_box, 2) == :blocked(:other_generator)
+  expect draft.access(site, far_speakers, corner_box, 2) is :open(_)
+
+  draft.unplug(subwoofer)
+  expect draft.tied_to(corner_box) is none
+  expect draft.access(site, cavaquinho, corner_box, 2) is :open(_)
 }
 
 fn limited(percent: Str) -> Site { site_file.read(with_max_drop(corner_at("127"), percent)) }

@@ -272,3 +272,147 @@ test "a drop that can't be kept exits with 1, and a missing voltage or section w
       }
   })
 }
+
+const tied_cavaquinho_json: Str = embed "../test/sites/tied_cavaquinho.json"
+const tied_strip_json: Str = embed "../test/sites/tied_strip.json"
+const crossed_ties_json: Str = embed "../test/sites/crossed_ties.json"
+const tied_drop_json: Str = embed "../test/sites/tied_drop.json"
+
+test "a tie is kept, even if it takes more cable" with scenarios {
+  expected = """
+    POWER PLAN: 1 run, 1 cable, 40 m
+    WARNING: no equipment is marked as main vocals.
+    WARNING: no equipment is marked as backup vocals.
+
+    CABLE LAYING LIST
+    From      Outlet       To          Needs  Cables, from the outlet on
+    Inverter  1: NBR20 L1  Cavaquinho   37 m  Long #1 (40 m)
+
+    Spare cables: 2 x Short, 1 x Long
+    Unused generators and boxes: Truck
+
+    LOADS IN AMPS (a limit is 80% of the branch's lowest rating)
+    Branch          L1  L2  L3  Limit  Used  Phase gap
+    Truck         0.00   -   -  25.60    0%
+    Inverter      3.00   -   -   8.00   38%
+      Cavaquinho  3.00   -   -   8.00   38%
+
+    IF A GENERATOR STOPS
+    Truck: the singers are NOT HEARD.
+      Nothing falls silent.
+    Inverter: the singers are NOT HEARD.
+      Silent: Cavaquinho
+
+    """
+  expect_plan(tied_cavaquinho_json, expected)
+}
+
+test "other equipment may share the generator and the box of tied equipment" with scenarios {
+  expected = """
+    POWER PLAN: 4 runs, 4 cables, 100 m
+    WARNING: no equipment is marked as main vocals.
+    WARNING: no equipment is marked as backup vocals.
+
+    CABLE LAYING LIST
+    From      Outlet       To          Needs  Cables, from the outlet on
+    Truck     1: NBR20 L1  Tower        38 m  Long #1 (40 m)
+    Inverter  1: NBR20 L1  Strip        34 m  Long #2 (40 m)
+    Strip     1: NBR20     Guitar        6 m  Short #1 (10 m)
+    Strip     2: NBR20     Cavaquinho    7 m  Short #2 (10 m)
+
+    Spare cables: 2 x Short
+    Unused generators and boxes: none
+
+    LOADS IN AMPS (a limit is 80% of the branch's lowest rating)
+    Branch            L1  L2  L3  Limit  Used  Phase gap
+    Truck           7.00   -   -  25.60   28%
+      Tower         7.00   -   -  16.00   44%
+    Inverter        7.00   -   -   8.00   88%
+      Strip         7.00   -   -   8.00   88%
+        Guitar      5.00   -   -   8.00   63%
+        Cavaquinho  2.00   -   -   4.00   50%
+
+    IF A GENERATOR STOPS
+    Truck: the singers are NOT HEARD.
+      Silent: Tower
+    Inverter: the singers are NOT HEARD.
+      Silent: Guitar
+      Silent: Cavaquinho
+
+    """
+  expect_plan(tied_strip_json, expected)
+}
+
+test "two ties may cross" with scenarios {
+  expected = """
+    POWER PLAN: 2 runs, 2 cables, 80 m
+    WARNING: no equipment is marked as main vocals.
+    WARNING: no equipment is marked as backup vocals.
+
+    CABLE LAYING LIST
+    From      Outlet       To          Needs  Cables, from the outlet on
+    Truck     1: NBR20 L1  Tower        38 m  Long #1 (40 m)
+    Inverter  1: NBR20 L1  Cavaquinho   37 m  Long #2 (40 m)
+
+    Spare cables: 2 x Short
+    Unused generators and boxes: none
+
+    LOADS IN AMPS (a limit is 80% of the branch's lowest rating)
+    Branch          L1  L2  L3  Limit  Used  Phase gap
+    Truck         6.00   -   -  25.60   24%
+      Tower       6.00   -   -  16.00   38%
+    Inverter      3.00   -   -   8.00   38%
+      Cavaquinho  3.00   -   -   8.00   38%
+
+    IF A GENERATOR STOPS
+    Truck: the singers are NOT HEARD.
+      Silent: Tower
+    Inverter: the singers are NOT HEARD.
+      Silent: Cavaquinho
+
+    """
+  expect_plan(crossed_ties_json, expected)
+}
+
+test "tied equipment keeps its limit on the drop with a thicker cable" with scenarios {
+  expected = """
+    POWER PLAN: 1 run, 1 cable, 50 m
+    WARNING: no equipment is marked as main vocals.
+    WARNING: no equipment is marked as backup vocals.
+
+    CABLE LAYING LIST
+    From      Outlet       To          Needs  Cables, from the outlet on
+    Inverter  1: NBR20 L1  Cavaquinho   37 m  Heavy #1 (50 m)
+
+    Spare cables: 1 x Short, 1 x Long
+    Unused generators and boxes: Truck
+
+    LOADS IN AMPS (a limit is 80% of the branch's lowest rating)
+    Branch          L1  L2  L3  Limit  Used  Phase gap
+    Truck         0.00   -   -  25.60    0%
+    Inverter      3.00   -   -   8.00   38%
+      Cavaquinho  3.00   -   -   8.00   38%
+
+    VOLTAGE AT FULL LOAD (from 127 V)
+    Equipment    Volts   Drop  Limit
+    Cavaquinho  125.30  1.34%  2.00%
+
+    IF A GENERATOR STOPS
+    Truck: the singers are NOT HEARD.
+      Nothing falls silent.
+    Inverter: the singers are NOT HEARD.
+      Silent: Cavaquinho
+
+    """
+  expect_plan(tied_drop_json, expected)
+}
+
+test "a tie to something that isn't a generator exits with 2" with scenarios {
+  name = each("Portable", "Strip")
+  with_tool(() => {
+    expect run_command("-", input: tied_strip_json.replace(" inverter", name)) == CommandResult {
+      exit_code: 2,
+      stderr: "powerplan: Cavaquinho: no generator is named {name}\n",
+    }
+  })
+}

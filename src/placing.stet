@@ -120,6 +120,10 @@ fn Placer.plug_through_boxes(edit self, site: Site, edit draft: Draft, unit: Siz
     if not supplier.banks.is_empty() and draft.is_live(site, source) { live.push(source) }
   }
 
+  if draft.tied_to(unit) is some(generator) {
+    live.retain(source => draft.root(source) == generator)
+  }
+
   // The way on to the nearest power counts too, which draws a string of boxes toward it.
   var surcharges = List<Int?>.filled(site.units.size, none)
   for box in 0..site.units.size {

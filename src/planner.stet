@@ -34,7 +34,7 @@ fn why_left_out(site: Site, draft: Draft, unit: Size) -> Text {
         :open(_) => with_room.push(source)
         :blocked(:overload) => is_overload = true
         :blocked(:other_vocals) => is_vocals = true
-        :blocked(:no_outlet) => {}
+        :blocked(:no_outlet) | :blocked(:other_generator) => {}
       }
     }
   }

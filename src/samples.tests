@@ -48,6 +48,19 @@ pub fn with_own_max_drop(source: Str, name: Str, percent: Str) -> Text {
   source.replace("\"{name}\",", "\"{name}\", \"max_drop_percent\": {percent},")
 }
 
+// Ties one piece of equipment to a generator.
+pub fn with_tie(source: Str, name: Str, generator: Str) -> Text {
+  expect source.contains(name)
+  source.replace("\"{name}\",", "\"{name}\", \"generator\": \"{generator}\",")
+}
+
+// Returns the example with ties, each of which names some equipment and then its generator.
+pub fn tied_corner(ties: [(Str, Str)]) -> Site {
+  var source: Text = corner_json
+  for (name, generator) in ties { source = with_tie(source, name, generator) }
+  site_file.read(source)
+}
+
 // Fills in a site's empty list of measured ways. Each has two names and the meters between them.
 pub fn with_measured(source: Str, ways: [(Str, Str, Str)]) -> Text {
   expect source.contains(`"measured": []`)

@@ -78,6 +78,8 @@ data EquipmentEntry {
   amps: Amps,
   role: Role = :other,
   max_drop_percent: Drop?,
+  // This isn't a Name, so that the refusal of a blank one names the equipment too.
+  generator: Text?,
 }
 
 data CableEntry {
@@ -276,6 +278,17 @@ fn add_measured(edit into: Site, entry: MeasuredEntry, unit_names: Names) {
   into.measured[ends] = MeasuredWay { between: (from, to), length: entry.meters.units }
 }
 
+// The site's units are in the file's order, with the generators first and the equipment last.
+fn add_ties(edit into: Site, file: SiteFile) {
+  var generator_names = Names { noun: "generator" }
+  for entry in file.generators { generator_names.add(entry.name) }
+  for place, entry in file.equipment {
+    name = entry.generator else continue
+    edit unit = into.units[file.generators.size + file.boxes.size + place]
+    unit.tied_to = generator_names.find(name, unit.name)
+  }
+}
+
 // With a voltage every cable has a section, and without one nothing has a limit on the drop.
 spec fn has_what_the_drop_needs(described: Site) -> Bool {
   if described.volts is none {
@@ -330,6 +343,7 @@ pub fn read(source: Str) -> Site {
   for unit in described.units { unit_names.add(unit.name) }
   for stock in described.stock { cable_names.add(stock.name) }
   for entry in file.measured { add_measured(edit described, entry, unit_names) }
+  add_ties(edit described, file)
   check_drop_fields(described)
 
   described

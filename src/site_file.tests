@@ -1,4 +1,4 @@
-import ./samples { corner_at, with_max_drop, with_own_max_drop }
+import ./samples { corner_at, with_max_drop, with_own_max_drop, with_tie }
 
 const corner: Str = embed "../examples/corner.json"
 
@@ -89,6 +89,26 @@ test "a limit on the drop is above 0 and at most 100, and a box can't have one" 
   expect refusal("77", bad, with_own_max_drop(corner_at("127"), "Subwoofer", "77"))
     .starts_with(`line 22: "equipment[3].max_drop_percent": `)
   expect read(with_own_max_drop(corner_at("127"), "Corner box", "5")) fails InvalidSite { .. }
+}
+
+test "a tie names a generator, whatever its case and spaces" {
+  source = with_tie(with_tie(corner, "Cavaquinho", " portABLE\u{200b} "), "Far speakers", "Truck")
+  expect read(source).units.map(unit => unit.tied_to) == [none, none, none, none, none, 1, none, 0]
+}
+
+test "a tie to anything but a generator is refused, with both names" {
+  name = each("Inverter", "Corner box", "Cavaquinho", "Trunk", "Port able", "", " ")
+  expect refusal("NAME", name, with_tie(corner, "Cavaquinho", "NAME"))
+    == "Cavaquinho: no generator is named {name}"
+}
+
+test "only equipment can be tied" {
+  expect read(with_tie(corner, each("Corner box", "Portable"), "Truck")) fails InvalidSite { .. }
+}
+
+test "two generators with one name are refused like any two units" {
+  expect refusal("Portable", "truck", with_tie(corner, "Cavaquinho", "Truck"))
+    == "more than one generator, box or piece of equipment is named truck"
 }
 
 test "a cable follows the streets, unless the way was measured" {
