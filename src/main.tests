@@ -416,3 +416,25 @@ test "a tie to something that isn't a generator exits with 2" with scenarios {
     }
   })
 }
+
+test "a tie that can't be kept exits with 1, and the reason names the generator" with scenarios {
+  headline =
+    "powerplan: no plan was found, though a higher --effort may find one. In the best attempt:\n"
+  with_tool(() => {
+    no_heavy_cable = tied_drop_json.replace(`"Heavy",`, `"Heavy", "count": 0,`)
+    expect run_command("-", input: no_heavy_cable) == CommandResult {
+      exit_code: 1,
+      stderr: headline
+        + "  Cavaquinho (tied to Inverter) would lose 2.84% of its voltage, and its limit is 2%.\n",
+    }
+
+    subwoofer = tied_cavaquinho_json
+      .replace("Cavaquinho", "Subwoofer")
+      .replace(`3, "generator": "Inverter"`, `8.01, "generator": "inverter"`)
+    expect run_command("-", input: subwoofer) == CommandResult {
+      exit_code: 1,
+      stderr: headline
+        + "  Subwoofer (tied to Inverter) is left out: its 8.01 A would overload each outlet that it could use, or something upstream.\n",
+    }
+  })
+}

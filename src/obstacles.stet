@@ -12,6 +12,7 @@ fn equipment_obstacle(site: Site, unit: Unit) -> Text? {
 
   :equipment(draw, _) = unit.kind else return none
   inlet = unit.inlet else panic("equipment has an inlet")
+  name = site.name_with_tie(unit)
   has_outlet = site.units.any(source => source.banks.any(bank => {
     bank.count > 0
       and bank.connector.is_three_phase == inlet.is_three_phase
@@ -20,7 +21,7 @@ fn equipment_obstacle(site: Site, unit: Unit) -> Text? {
 
   if not has_outlet {
     supply = if inlet.is_three_phase { "three-phase" } else { "single-phase" }
-    return "{unit.name}: no {supply} outlet may carry its {amps_text(draw)}."
+    return "{name}: no {supply} outlet may carry its {amps_text(draw)}."
   }
 
   if site.stock.any(
@@ -29,7 +30,7 @@ fn equipment_obstacle(site: Site, unit: Unit) -> Text? {
     return none
   }
 
-  "{unit.name}: no cable that ends in {site.connector_names[inlet.id]} may carry its {amps_text(draw)}."
+  "{name}: no cable that ends in {site.connector_names[inlet.id]} may carry its {amps_text(draw)}."
 }
 
 pub fn find(site: Site) -> List<Text> {

@@ -24,7 +24,8 @@ fn missing_run(site: Site, draft: Draft, source: Size, unit: Size) -> Text {
   "{needed} from {site.connector_names[outlet.id]} to {site.connector_names[inlet.id]}"
 }
 
-// Describes the obstacle at the outlets that came closest to taking the equipment.
+// Describes the obstacle at the outlets that came closest to taking the equipment. If it's tied,
+// those that other generators feed don't count.
 fn why_left_out(site: Site, draft: Draft, unit: Size) -> Text {
   var with_room = List<Size>(), is_overload = false, is_vocals = false
   for source, supplier in site.units {
@@ -63,8 +64,10 @@ fn why_left_out(site: Site, draft: Draft, unit: Size) -> Text {
 }
 
 fn shortcomings(site: Site, draft: Draft) -> List<Text> {
-  var reasons = draft.unpowered(site)
-    .map(unit => "{site.units[unit].name} is left out: {why_left_out(site, draft, unit)}.")
+  var reasons = draft.unpowered(site).map(unit => {
+    "{site.name_with_tie(site.units[unit])} is left out: {why_left_out(site, draft, unit)}."
+  })
+
   is_incomplete = not reasons.is_empty()
   for place, unit in site.units {
     if is_incomplete and unit.kind is :box(_) and not draft.is_live(site, place) {
@@ -81,8 +84,9 @@ fn shortcomings(site: Site, draft: Draft) -> List<Text> {
 
   for reading in voltage.readings(site, draft.runs(site)) {
     if reading.limit is some(most) and reading.drop > most {
+      name = site.name_with_tie(site.units[reading.unit])
       reasons.push(
-        "{site.units[reading.unit].name} would lose {percent_text(reading.drop)} of its voltage, "
+        "{name} would lose {percent_text(reading.drop)} of its voltage, "
           + "and its limit is {percent_text(most)}."
       )
     }

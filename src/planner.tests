@@ -1,4 +1,7 @@
-import ./samples { corner, corner_at, corner_with, portable, with_max_drop, with_own_max_drop }
+import ./samples {
+  corner, corner_at, corner_json, corner_with, portable, tied_corner, with_max_drop,
+  with_own_max_drop, with_tie,
+}
 import ./site_file
 
 test "the example gets a plan" { expect make_plan(corner()).runs.size == 6 }
@@ -121,4 +124,57 @@ test "each piece of equipment that loses too much is named, with no trailing zer
     "Far speakers would lose 8.16% of its voltage, and its limit is 7%.",
     "Spare vocals would lose 1% of its voltage, and its limit is 0.5%.",
   ])
+}
+
+fn tied(source: Str, name: Str, generator: Str) -> Site {
+  site_file.read(with_tie(source, name, generator))
+}
+
+test "a reason that no plan is possible names the tie" {
+  expect make_plan(
+    tied(corner_json.replace("3.5", "16.01"), "Cavaquinho", "truck")
+  ) fails :impossible(["Cavaquinho (tied to Truck): no single-phase outlet may carry its 16.01 A."])
+
+  thin = corner_json.replace(`"meters": 25, "amps": 20`, `"meters": 25, "amps": 12`)
+  expect make_plan(tied(thin, "Subwoofer", "Portable")) fails :impossible([
+    "Subwoofer (tied to Portable): no cable that ends in NBR20 may carry its 10 A.",
+  ])
+}
+
+test "the run that tied equipment lacks is from its own generator, though another is nearer" {
+  expect make_plan(tied(no_adapter_json, "Tower", "Truck")) fails :not_found([
+    "Tower (tied to Truck) is left out: the nearest outlet with room is on Truck, and the cables left make no suitable run of 62 m from NBR20 to NBR20.",
+  ])
+}
+
+// In each of these, the truck is near, and has an outlet with room.
+const tied_cavaquinho_json: Str = embed "../test/sites/tied_cavaquinho.json"
+
+fn why_cavaquinho_is_left_out(before: Str, after: Str) -> Text {
+  _ = make_plan(site_file.read(tied_cavaquinho_json.replace(before, after))) catch e {
+    :not_found([reason]) = e else panic("it takes a search to see this")
+    return reason.strip_prefix("Cavaquinho (tied to Inverter) is left out: ")
+      else panic("it's named")
+  }
+
+  "it isn't"
+}
+
+test why_cavaquinho_is_left_out {
+  `"slack`, `"max_path_meters": 30, "slack` => "each outlet with room would put it over 30 m of cable from its generator."
+  `"amps": 3,`, `"amps": 8.01,`             => "its 8.01 A would overload each outlet that it could use, or something upstream."
+  `"amps": 3,`, `"amps": 8,`                => "it isn't"
+  `"amps": 10`, `"amps": 10, "count": 0`    => "no outlet of its kind is free and has power."
+}
+
+test "ties can't put both vocal systems on one generator" {
+  _ = make_plan(tied_corner([("Lead vocals", "Truck"), ("Spare vocals", "Truck")])) catch e {
+    :not_found([reason]) = e else panic("only one system is left out")
+    expect reason.ends_with(
+      " vocals (tied to Truck) is left out: each free outlet depends on a generator of the other vocal system."
+    )
+    return
+  }
+
+  expect false
 }

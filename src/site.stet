@@ -111,6 +111,12 @@ pub fn Site.has_role(self, role: Role) -> Bool {
   @units.any(unit => unit.has_role(role))
 }
 
+// Returns a unit's name as a reason for having no plan gives it.
+pub fn Site.name_with_tie(self, unit: Unit) -> Text {
+  generator = unit.tied_to else return unit.name
+  "{unit.name} (tied to {@units[generator].name})"
+}
+
 // Returns the resistance of one wire, in milliohms, rounded up. Copper has 22.5 for each meter of
 // one square millimeter.
 pub fn Stock.resistance(self) -> Int? { (@length * 45).ceil_div(2 * (try @section)) }
