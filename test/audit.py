@@ -199,6 +199,8 @@ class Audit:
         for name, unit in self.equipment.items():
             if limit := drop_limit(self.site, unit):
                 assert self.drop(name) <= limit, f"{name} loses too much voltage"
+            if "generator" in unit:
+                assert self.live[name].path[0] == unit["generator"], f"{name} is on the wrong generator"
 
         main, backup = ({self.live[name].path[0] for name in self.with_role(role)} for role in VOCALS)
         assert not main & backup, f"both vocal systems depend on {main & backup}"

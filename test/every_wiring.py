@@ -93,6 +93,8 @@ class Wirings:
                 path.append(feed[0])
                 if self.outlets[feed]["connector"] in self.site["connectors"]["single_phase"]:
                     phases = [self.outlets[feed].get("phase", 1) - 1]  # The last one that's met decides.
+            if path[-1] != unit.get("generator", path[-1]):
+                return
             roles.add((path[-1], unit["role"]))
             for key in itertools.product(path, phases):
                 loads[key] += hundredths(unit["amps"])

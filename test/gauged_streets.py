@@ -9,6 +9,7 @@ from collections import Counter
 from dataclasses import dataclass
 
 from audit import VOCALS, counted_current, exact, milliohms
+from streets import tie
 
 VOLTS = 127
 LENGTHS = [10, 25, 50]
@@ -78,14 +79,16 @@ class GaugedStreet:
                 self.feed_equipment(strip, lead, [line], 5, 10)
         return box, trunk
 
-    def add_generator(self, box_count, role):
-        x, first_equipment = len(self.site["generators"]) * box_count * 40, len(self.site["equipment"])
+    def add_generator(self, box_count, role, spread, is_tied):
+        x, first_equipment = round(len(self.site["generators"]) * box_count * 40 * spread), len(self.site["equipment"])
         generator = self.add("generators", "Generator", [x, 15], phase_amps=100, outlets=outlets(2, 1))
         self.feed_equipment(generator, None, [self.rng.randrange(3)], 11, 60)
         for b in range(box_count):
             # Every second box hangs from the one before it.
             source, above = (generator, None) if b % 2 == 0 else (source, above)
             source, above = self.feed_box(source, above, x + b * 40 + self.rng.randint(-20, 0))
+        if is_tied:
+            tie(self.site["equipment"][first_equipment:], generator)
         if role:
             self.rng.choice(self.site["equipment"][first_equipment:])["role"] = role
 
@@ -114,11 +117,12 @@ def as_limit(drop):
     return math.ceil(drop * 100) / 100
 
 
-def gauged_street(seed, generator_count, boxes_each, is_thinned=False, delicate=0.0, spare=0.0):
+def gauged_street(seed, generator_count, boxes_each, is_thinned=False, delicate=0.0, spare=0.0, spread=1.0,
+                  is_tied=False):
     """`delicate` is the share of equipment with a limit of its own, and `spare` that of extra cables."""
     street = GaugedStreet(seed)
     for role in (VOCALS + [None] * generator_count)[:generator_count]:
-        street.add_generator(boxes_each, role)
+        street.add_generator(boxes_each, role, spread, is_tied)
     if is_thinned:
         street.thin_out()
     for run in street.runs:

@@ -8,6 +8,8 @@ import math
 import random
 from collections import Counter
 
+from streets import tie
+
 LENGTHS = [750, 2000, 5000]
 SLACK = 150
 
@@ -80,8 +82,8 @@ class MixedStreet:
         rack = self.feed_equipment(box, "CEE32", path, "Rack", inlet, self.rng.randint(300, 2400), 32)
         return [rack + draw for draw in self.feed_lines(box, path, 3)]
 
-    def add_generator(self, lines, role):
-        near = [len(self.site["generators"]) * 70 - 100, 0]
+    def add_generator(self, lines, role, spread, is_tied):
+        near = [len(self.site["generators"]) * 70 * spread - 100, 0]
         generator = self.add("generators", "Generator", near, 10, phases=lines, outlets=[])
         first_equipment = len(self.site["equipment"])
         loads = self.feed_lines(generator, 0, lines)
@@ -89,16 +91,18 @@ class MixedStreet:
             loads = [sum(pair) for pair in zip(loads, self.feed_box(generator))]
         generator["phase_amps"] = -(-max(loads) * 100 // self.percent) / 100
         self.worst_gap = max(self.worst_gap, max(loads) - min(loads))
+        if is_tied:
+            tie(self.site["equipment"][first_equipment:], generator)
         if role:
             self.rng.choice(self.site["equipment"][first_equipment:])["role"] = role
 
 
-def mixed_street(seed, line_counts, spare=0):
+def mixed_street(seed, line_counts, spare=0, spread=1.0, is_tied=False):
     """Each limit is just what the planted wiring needs. `spare` is the extra cables of each kind."""
     street = MixedStreet(seed)
     roles = ["main_vocals", "backup_vocals"] + [street.rng.choice(["main_vocals", None]) for _ in line_counts[2:]]
     for lines, role in zip(line_counts, street.rng.sample(roles, len(roles))):
-        street.add_generator(lines, role)
+        street.add_generator(lines, role, spread, is_tied)
 
     return {
         **street.site,

@@ -6,8 +6,16 @@ from collections import Counter
 LENGTHS = [10, 25, 50]
 
 
-def street(seed, generator_count, boxes_each, spare=0.0, headroom=1.15):
-    """`spare` is the share of extra cables, and `headroom` what a generator has over its load."""
+def tie(equipment, generator):
+    for unit in equipment:
+        unit["generator"] = generator["name"]
+
+
+def street(seed, generator_count, boxes_each, spare=0.0, headroom=1.15, spread=1.0, is_tied=False):
+    """`spare` is the share of extra cables, and `headroom` what a generator has over its load.
+
+    With a `spread` below 1, the generators' stretches of the street overlap.
+    """
     rng = random.Random(seed)
     site = {
         "limits": {"load_percent": 80, "slack_meters": 2},
@@ -32,7 +40,7 @@ def street(seed, generator_count, boxes_each, spare=0.0, headroom=1.15):
 
     worst_gap = longest_path = 0
     for g in range(generator_count):
-        generator = {"name": f"Generator {g + 1}", "at": [g * boxes_each * 40, 15],
+        generator = {"name": f"Generator {g + 1}", "at": [round(g * boxes_each * 40 * spread), 15],
                      "outlets": [{"connector": "CEE63", "amps": 63, "count": math.ceil(boxes_each / 2)}]}
         site["generators"].append(generator)
         loads = [0, 0, 0]
@@ -60,6 +68,8 @@ def street(seed, generator_count, boxes_each, spare=0.0, headroom=1.15):
 
         generator["phase_amps"] = math.ceil(max(loads) * headroom / 0.8)
         worst_gap = max(worst_gap, max(loads) - min(loads))
+        if is_tied:
+            tie(site["equipment"][first_equipment:], generator)
         if g < 2:
             for unit in rng.sample(site["equipment"][first_equipment:], 2):
                 unit["role"] = ["main_vocals", "backup_vocals"][g]
