@@ -58,6 +58,26 @@ fn choose_to_unplug(site: Site, draft: Draft, center: Size, edit rng: Rng) -> Li
   units
 }
 
+// A box is held to its generator for as long as any tied equipment stays plugged into it. So this
+// chooses some neighboring boxes and all that's plugged into them, for the generators to trade.
+fn choose_to_trade(site: Site, draft: Draft, center: Size, edit rng: Rng) -> List<Size> {
+  var nearest = List<Size>()
+  for place, unit in site.units {
+    if unit.kind is :box(_) { nearest.push(place) }
+  }
+
+  nearest.sort_by_int(box => site.needed_length(center, box))
+  count = rng.between(2, 3)
+  boxes = rng.sample(nearest.first_items(4), count)
+
+  var units = copy boxes
+  for unit in 0..site.units.size {
+    if draft.source(unit) is some(source) and boxes.has(source) { units.push(unit) }
+  }
+
+  units
+}
+
 // `suspect` is a unit whose run is to be laid again.
 fn rework(site: Site, edit draft: Draft, edit placer: Placer, suspect: Size? = none) {
   var waiting = placer.rng.sample(draft.unpowered(site), 4)
@@ -71,12 +91,25 @@ fn rework(site: Site, edit draft: Draft, edit placer: Placer, suspect: Size? = n
     placer.rng.below(site.units.size)
   }
 
-  for unit in choose_to_unplug(site, draft, center, edit placer.rng) {
+  // A site with no ties draws no random number here, since that would change its plan.
+  is_trade = draft.tied_to(center) is not none and placer.rng.chance(0.2)
+  chosen = if is_trade {
+    choose_to_trade(site, draft, center, edit placer.rng)
+  } else {
+    choose_to_unplug(site, draft, center, edit placer.rng)
+  }
+
+  for unit in chosen {
     draft.unplug(unit)
     waiting.push_unique(unit)
   }
 
   placer.rng.shuffle(edit waiting)
+
+  // In a trade the equipment is plugged in first, and its ties then decide each box's generator.
+  if is_trade {
+    waiting.sort_by(unit => site.units[unit].kind is :equipment(_, _))
+  }
 
   // An empty box waits until the end, when it's plugged in only if some equipment chose it.
   for box, unit in site.units {

@@ -28,6 +28,10 @@ for seed in range(3):
     check(mixed_street(seed, [3, 3, 2, 1], spread=0.1, is_tied=True))
 check(gauged_street(0, generator_count=3, boxes_each=3, is_thinned=True, spread=0.1, is_tied=True))
 
+# These are only solved if the generators trade boxes.
+check(crossed_street(9, generator_count=3, box_count=9, amplifier_count=40))
+check(street(10, generator_count=3, boxes_each=3, headroom=1, spread=0.1, is_tied=True))
+
 # There are only two spare outlets, so each generator has to get just the right number of boxes.
 check(crossed_street(0, generator_count=4, box_count=7, amplifier_count=40, reach=100, spare=1))
 
