@@ -58,6 +58,13 @@ pub fn of(checked: Plan, stopped: Size) -> Outage {
     result.has_main_vocals or result.has_backup_vocals
   }
 
+  // Tied equipment falls silent with its own generator, and with no other.
+  claim every place, unit in checked.site.units {
+    if unit.kind is :equipment(_, _) and unit.tied_to is some(generator) {
+      result.silent.has(place) == (generator == stopped)
+    }
+  }
+
   var silent = List<Size>()
   for at, run in checked.runs {
     is_equipment = checked.site.units[run.target].kind is :equipment(_, _)
