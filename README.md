@@ -30,7 +30,7 @@ Start from [examples/corner.json](examples/corner.json). Lengths are in meters, 
 | `generators` | `name`, `at`, `phase_amps`, `outlets`, and *`phases`*, which is 1, 2 or (by default) 3 supply lines. |
 | *`boxes`* | `name`, `at`, `inlet` (a connector), `amps` and `outlets`. A power strip is a box too. |
 | an outlet | `connector`, `amps` and *`count`*. A single-phase outlet needs its `phase`, from 1, unless its supply has only one. |
-| `equipment` | `name`, `at`, `inlet`, `amps` (the most that it draws), and *`role`*, which is `main_vocals` or `backup_vocals`. Give the role to all that a system needs, including its mixer. It may have its own *`max_drop_percent`*, and the lower limit applies. |
+| `equipment` | `name`, `at`, `inlet`, `amps` (the most that it draws), and *`role`*, which is `main_vocals` or `backup_vocals`. Give the role to all that a system needs, including its mixer. It may have its own *`max_drop_percent`*, and the lower limit applies. *`generator`* ties it to the generator of that name. |
 | `cables` | `name`, `plug` (the end toward the generator), `socket`, `meters`, `amps` and *`count`*. An adapter is a cable whose ends differ. *`mm2`* is the section of each copper wire, which every cable needs if there's `volts`. |
 | *`measured`* | `between` (two names) and `meters`, where the real way differs from the calculated one. It only sets the length of a run between those two, so enter one for each pair that an obstacle lies between, including boxes. |
 
@@ -39,6 +39,19 @@ If a plan links a measured pair through other units in less than was measured, i
     WARNING: Truck and Tower are 90 m apart as measured, but the plan links them in 15 m. Measure Truck to Strip, Strip to Tower.
 
 Measure those runs, enter them and plan again. The sum is of the runs' ways, without slack, whatever the cables' lengths. There's no warning if all of those runs were measured. **A detour that the plan doesn't contradict in this way goes unnoticed,** as when the two units are on different generators.
+
+## Tying equipment to a generator
+If you've decided where a piece of equipment gets its power, name that generator:
+
+    { "name": "Cavaquinho", "at": [5, 0], "inlet": "NBR20", "amps": 3, "generator": "Inverter" }
+
+That generator then feeds it, directly or through boxes, even if that takes more cable. Other equipment may share the generator and the boxes. The name's case and outer spaces don't matter, and a name that isn't a generator's exits with 2.
+
+A tie excuses no other rule, so there's no plan if parts of both vocal systems are tied to one generator. When there's no plan, each reason about tied equipment names its generator:
+
+    Cavaquinho (tied to Inverter) is left out: no outlet of its kind is free and has power.
+
+Such a reason speaks only of the outlets that this generator feeds, so another may still have room.
 
 ## Voltage drop
 With `volts`, a section follows the loads, as here for [test/sites/heavy_cable.json](test/sites/heavy_cable.json):
@@ -64,6 +77,8 @@ A limit needs `volts`. If no wiring that was tried keeps the limits, it exits wi
 ## How it chooses
 Among safe plans, it looks for the lowest total of the cable's length, 5 m for each cable, and 25 m for each amp between a generator's busiest and idlest phases. If it finds none, it searches again for one that saves cables, and then improves that by the same measure. Load isn't balanced between generators.
 
+Tied equipment is only tried on outlets that its generator feeds, or in boxes that then go to that generator. Now and then the search empties a few neighboring boxes, so that the generators can trade them. A street takes about as long with ties as without. With no spare cable, it missed the plan of about 1 in 100 made-up streets with ties.
+
 That search takes no notice of the drop. If its plan is over a limit on the drop, another search goes on from there, and changes cables, outlets, phases and generators. Among the plans that keep the limits, it uses the same measure.
 
 The search doesn't try everything, so it can miss the best plan, or any plan. That's likeliest with no spare cable, or where `max_path_meters` leaves a run's cables to add up to an exact length. It solved all of 200 made-up streets with three or four generators, many power strips and nothing at all to spare. `--effort N` searches N times as long. On four cores, 40 amplifiers take under a second, 200 about 5 seconds, and 540 about half a minute. It takes three or four times as long if the first search finds no plan. Meeting a limit on the drop takes about 5 seconds for 40 amplifiers, and over a minute for 200. If the limit can barely be kept, or not at all, 40 take 10 to 30 seconds, and a higher effort may find a plan, or a cheaper one.
@@ -74,6 +89,7 @@ The search doesn't try everything, so it can miss the best plan, or any plan. Th
 - No cable, outlet, box or phase carries more than the electrician's share of its rating, counting everything downstream.
 - Each cable and outlet exists and is used at most once. Every joint matches, and every run is long enough.
 - No generator feeds parts of both vocal systems.
+- The cables of tied equipment lead back to the generator that it's tied to.
 - The limits on the phase gap, the path and the cables in a run are kept.
 - No equipment loses more voltage, by the method above, than its own limit or the site's allows.
 
@@ -81,6 +97,7 @@ The check also relies on a rule that's checked whenever a generator or a box is 
 
 **Proved of any plan that passes.**
 - If both vocal systems were entered, one of them keeps all its power whichever generator stops. The list of what falls silent has exactly the equipment whose cables lead back to that generator, and a system counts as heard exactly if it was entered and none of it is on that list (src/outage.stet).
+- Tied equipment is on that list for its own generator, and for no other (src/outage.stet).
 - No equipment is fed through a cable that's rated below its draw (src/plan.stet).
 - Three-phase equipment is on all three lines of its generator, and other equipment is on one line that its generator has. The generators' loads add up to all that the equipment draws (src/phases.stet).
 - The numbers for the load table are those of the wiring: each load, limit, share used and phase gap. A phase that's left blank carries nothing. The count of spare cables is the number that are in no run (src/figures.stet).
@@ -92,16 +109,18 @@ The check also relies on a rule that's checked whenever a generator or a box is 
 **Proved of the reader.** Once the JSON is decoded, each outlet gets the rating, the count and the phase that were entered, and keeps the rule about lines, or else the file is refused. A file that's accepted has a section for every cable if it has `volts`, and no limit on the drop if it doesn't (src/site_file.stet).
 
 **Only tested.** The proofs start from the site as it was read, and stop before the text. So these are only tested:
-- The rest of reading the file: the JSON, the names and connectors, the other numbers, and that a good file is accepted.
+- The rest of reading the file: the JSON, the names and connectors, which generator a tie names, the other numbers, and that a good file is accepted.
 - Turning the plan into text. That includes putting each number in its row and column, the laying list's labels and needed lengths, the totals in the first line, the warnings about vocals, the wording of those about detours, and the unused units.
-- The wording of the reasons for having no plan, the cable that a reason asks for, the equipment that's blamed for its drop, and that the search finds a good plan.
+- The wording of the reasons for having no plan, the cable that a reason asks for, the outlets that it speaks of, the equipment that's blamed for its drop, and that the search finds a good plan.
 - That `volts` and `mm2` don't change the wiring of a site with no limit on the drop.
 
 The scripts in test/ need python3, and share no code with the program:
 - audit.py lays the cables of a printed plan, checks the rules, and works out every other line of it from the site's file. tampered.py checks that it notices a change to any word or figure in the examples' plans.
 - planted.py has the program solve 98 streets that are known to have a plan, and audits each. They include streets with no spare cable, power strips, three-phase equipment, generators with one or two lines, measured ways and every limit.
 - planted_drops.py does the same for 15 streets whose limits on the drop are just what a known wiring loses. Four have about 45 amplifiers and no spare cable.
+- planted_ties.py does the same for 13 streets whose generators' stretches overlap, with all, half and three of the equipment tied. All but one have no spare cable.
 - detours.py audits the warnings for 100 sites with ways measured between any two units.
 - missing_cables.py tries 300 small files. Where a refusal asks for just one run, it adds that cable, and requires a plan.
 - small_sites.py gives the program 200 small files, and tries every wiring of each. The program has to print a plan exactly when there is one, and it has to be the cheapest and pass the audit. src/exhaustive.tests compares the planner with 150 more, judged by the proved check.
 - small_drops.py takes 80 more, and requires the same wiring with `volts` as without. For those that have a plan, it lowers a limit on the drop until there's none, and makes that comparison with every wiring at each step.
+- small_ties.py takes 120. For those that have a plan, it ties one piece of equipment after another to any generator, and makes that comparison at each step.
