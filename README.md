@@ -118,7 +118,7 @@ The scripts in test/ need python3, and share no code with the program:
 - audit.py lays the cables of a printed plan, checks the rules, and works out every other line of it from the site's file. tampered.py checks that it notices a change to any word or figure in the examples' plans.
 - planted.py has the program solve 98 streets that are known to have a plan, and audits each. They include streets with no spare cable, power strips, three-phase equipment, generators with one or two lines, measured ways and every limit.
 - planted_drops.py does the same for 15 streets whose limits on the drop are just what a known wiring loses. Four have about 45 amplifiers and no spare cable.
-- planted_ties.py does the same for 13 streets whose generators' stretches overlap, with all, half and three of the equipment tied. All but one have no spare cable.
+- planted_ties.py does the same for 10 streets whose generators' stretches overlap, with all, half and three of the equipment tied. All but one have no spare cable.
 - detours.py audits the warnings for 100 sites with ways measured between any two units.
 - missing_cables.py tries 300 small files. Where a refusal asks for just one run, it adds that cable, and requires a plan.
 - small_sites.py gives the program 200 small files, and tries every wiring of each. The program has to print a plan exactly when there is one, and it has to be the cheapest and pass the audit. src/exhaustive.tests compares the planner with 150 more, judged by the proved check.

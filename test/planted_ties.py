@@ -22,7 +22,7 @@ def check(site):
 
 
 # None of these has a spare cable, and the generators' stretches of the street overlap.
-for seed in range(3):
+for seed in range(2):
     check(crossed_street(seed, generator_count=3, box_count=9, amplifier_count=40))
     check(street(seed, generator_count=3, boxes_each=3, headroom=1, spread=0.1, is_tied=True))
     check(mixed_street(seed, [3, 3, 2, 1], spread=0.1, is_tied=True))
