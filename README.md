@@ -84,32 +84,34 @@ That search takes no notice of the drop. If its plan is over a limit on the drop
 The search doesn't try everything, so it can miss the best plan, or any plan. That's likeliest with no spare cable, or where `max_path_meters` leaves a run's cables to add up to an exact length. It solved all of 200 made-up streets with three or four generators, many power strips and nothing at all to spare. `--effort N` searches N times as long. On four cores, 40 amplifiers take under a second, 200 about 5 seconds, and 540 about half a minute. It takes three or four times as long if the first search finds no plan. Meeting a limit on the drop takes about 5 seconds for 40 amplifiers, and over a minute for 200. If the limit can barely be kept, or not at all, 40 take 10 to 30 seconds, and a higher effort may find a plan, or a cheaper one.
 
 ## What's proved, and what's tested
+The proofs about a plan start from the site as it was read, and stop before the text. Most of reading the file, and all of the printing, is only tested.
+
 **Checked on every run.** A wiring is only printed after a check, which is proved to pass exactly those that keep these rules (src/safety.stet):
 - Every piece of equipment is fed once, through a tree that starts at a generator.
 - No cable, outlet, box or phase carries more than the electrician's share of its rating, counting everything downstream.
-- Each cable and outlet exists and is used at most once. Every joint matches, and every run is long enough.
+- Each cable and outlet exists and is used at most once. Every joint matches, and every run is long enough for the positions or the measured way that were entered.
 - No generator feeds parts of both vocal systems.
 - The cables of tied equipment lead back to the generator that it's tied to.
 - The limits on the phase gap, the path and the cables in a run are kept.
 - No equipment loses more voltage, by the method above, than its own limit or the site's allows.
 
-The check also relies on a rule that's checked whenever a generator or a box is built (src/site.stet): a three-phase outlet has all three lines of its supply, and a single-phase one has just one, which that supply has. If the search ever proposed a wiring that failed the check, the program would stop with no plan. That it never does is only tested.
+The check also relies on a rule that's checked whenever a generator or a box is built (src/site.stet): a three-phase outlet has all three lines of its supply, and a single-phase outlet has one of its supply's lines. If the search ever proposed a wiring that failed the check, the program would stop with no plan. That it never does is only tested.
 
 **Proved of any plan that passes.**
-- If both vocal systems were entered, one of them keeps all its power whichever generator stops. The list of what falls silent has exactly the equipment whose cables lead back to that generator, and a system counts as heard exactly if it was entered and none of it is on that list (src/outage.stet).
-- Tied equipment is on that list for its own generator, and for no other (src/outage.stet).
+- If both vocal systems were entered, one of them keeps all its power whichever generator stops. A system is just the equipment that was given its role, so this doesn't cover a mixer that has none (src/outage.stet).
+- A generator's list of what falls silent has exactly the equipment whose cables lead back to it. So tied equipment is on its own generator's list, and on no other. A vocal system counts as heard exactly if it was entered and none of it is on the list (src/outage.stet).
 - No equipment is fed through a cable that's rated below its draw (src/plan.stet).
 - Three-phase equipment is on all three lines of its generator, and other equipment is on one line that its generator has. The generators' loads add up to all that the equipment draws (src/phases.stet).
 - The numbers for the load table are those of the wiring: each load, limit, share used and phase gap. A phase that's left blank carries nothing. The count of spare cables is the number that are in no run (src/figures.stet).
 - The numbers for the voltage table are those of the wiring, rounded as above, with one row for each piece of equipment in the laying list's order. The limit is the lower one, and no drop is over it. No equipment is said to lose less than its own draw does in any one run on its way (src/voltage.stet, src/plan.stet).
-- A measured pair is picked for a warning exactly if it's in one generator's tree, the ways of the runs that link it add up to less than was measured, and one of those runs wasn't measured. The sum, the runs to measure, and the order of the pairs and the runs are right. Any other measured pair in one tree is linked by at least as much cable as was measured, or only by measured runs (src/detours.stet).
+- Two units with a measured way get a warning exactly if the plan links them in less than was measured, and one of the linking runs wasn't measured. The warning's sum and its runs to measure are right, and so is the order. If two linked units get no warning, the cable between them is at least as long as was measured, or each run between them was measured. Units on different generators aren't linked, so they never get one (src/detours.stet).
 
 **Proved of a refusal.** When the planner decides that no plan is possible, no wiring at all keeps the rules above (src/obstacles.stet, src/planner.stet). Nothing is proved of "no plan was found".
 
-**Proved of the reader.** Once the JSON is decoded, each outlet gets the rating, the count and the phase that were entered, and keeps the rule about lines, or else the file is refused. A file that's accepted has a section for every cable if it has `volts`, and no limit on the drop if it doesn't (src/site_file.stet).
+**Proved of the reader.** When one generator or box is read from the decoded JSON, its outlets get the ratings, the counts and any phases that were entered, or else the file is refused. The site that's read never has a voltage without a section for every cable, or a limit on the drop without a voltage (src/site_file.stet).
 
-**Only tested.** The proofs start from the site as it was read, and stop before the text. So these are only tested:
-- The rest of reading the file: the JSON, the names and connectors, which generator a tie names, the other numbers, and that a good file is accepted.
+**Only tested.**
+- The rest of reading the file: that every entry and limit in it reaches the site, the JSON, the names and connectors, the vocal roles, which generator a tie names, and the other numbers. Also that a good file is accepted, and that an outlet which needs a `phase` is refused without one.
 - Turning the plan into text. That includes putting each number in its row and column, the laying list's labels and needed lengths, the totals in the first line, the warnings about vocals, the wording of those about detours, and the unused units.
 - The wording of the reasons for having no plan, the cable that a reason asks for, the outlets that it speaks of, the equipment that's blamed for its drop, and that the search finds a good plan.
 - That `volts` and `mm2` don't change the wiring of a site with no limit on the drop.
