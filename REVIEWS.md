@@ -1,5 +1,72 @@
 # Reviews
 
+## 2027-01-08, a second look, at f2928bd
+Two bugs: a simple plan that no effort finds, and a slow refusal. I saw no unsafe plan, wrong figure or panic. The code is the same as in the review below, so its bug and its questions still stand.
+
+### Bug 1: two towers get no plan at any effort, with 16 cables to spare
+**Input.** Each tower needs 42 m. The crew has two 25 m cables and twenty of 10 m, and may join three.
+
+```json
+{ "limits": { "load_percent": 80, "slack_meters": 2, "max_cables_per_run": 3 },
+  "connectors": { "single_phase": ["NBR20"] },
+  "generators": [{ "name": "Truck", "at": [0, 0], "phase_amps": 40, "phases": 1,
+                   "outlets": [{ "connector": "NBR20", "amps": 20, "count": 2 }] }],
+  "equipment": [{ "name": "East tower", "at": [40, 0], "inlet": "NBR20", "amps": 5 },
+                { "name": "West tower", "at": [-40, 0], "inlet": "NBR20", "amps": 5 }],
+  "cables": [{ "name": "Long", "plug": "NBR20", "socket": "NBR20", "meters": 25, "amps": 20, "count": 2 },
+             { "name": "Short", "plug": "NBR20", "socket": "NBR20", "meters": 10, "amps": 20, "count": 20 }] }
+```
+
+**The right answer** is a plan that gives each tower 25 + 10 + 10 m. test/every_wiring.py finds it. So does the program, if the same two Long cables are entered as two kinds with one each, and that plan passes the audit.
+
+**What it did.** It exits with 1, even at `--effort 1000`, which is the most:
+
+    powerplan: no plan was found, though a higher --effort may find one. In the best attempt:
+      East tower is left out: the nearest outlet with room is on Truck, and the cables left make no suitable run of 42 m from NBR20 to NBR20.
+
+The owner accepts that a bounded search can miss a plan. I count this one because a crew would see the plan at a glance, and is told that its cables don't reach. It also has neither of the risks that README.md names, which are no spare cable and an exact `max_path_meters`.
+
+- It needs no `max_cables_per_run`: without that, and with four Short, it fails at `--effort 1000` too. So does another stock at the usual effort: two of 20 m and six of 5 m, for two runs of 32 m.
+- Ten such towers, with ten Long, a hundred Short and a larger generator, have five left out.
+- Trunks have it too. With two boxes in the towers' places and the same stock in CEE32, one box and its 6 amplifiers are left out at `--effort 30`. The reason given is "no outlet of its kind is free and has power".
+- It's rare in random stocks. Of 800 sites that were wired with random mixes of lengths, for 2 to 20 towers, 5 got no plan.
+
+### Bug 2: with no limit on the drop, 37 amplifiers take a minute to get no plan
+This is like the bug below, but the site has no `volts`, so a cure for the drop alone would leave it.
+
+**Input.** The crew owns adapters both ways and 20 power strips, and the electrician limits the path. Save this as slow2.py, and run `PYTHONPATH=test python3 slow2.py | tmp/main -`.
+
+```python
+import json, random
+from streets import street
+site, rng = street(1, 3, 3), random.Random(1)
+site["limits"] = {"load_percent": 80, "slack_meters": 2, "max_path_meters": 100}
+plugs = site["connectors"]["single_phase"] = ["NBR20", "CEE16", "PowerCON"]
+for unit in site["equipment"][::2]:
+    unit["inlet"] = "PowerCON"
+site["boxes"] += [{"name": f"Strip {n}", "at": [rng.randint(0, 320), rng.choice([-6, 6])], "inlet": "NBR20",
+                   "amps": 20, "outlets": [{"connector": "NBR20", "amps": 20, "count": 4}]} for n in range(20)]
+kinds = [("CEE63", "CEE63", m, 63, 8) for m in (10, 25, 50)]
+kinds += [(p, p, m, 20, 8) for p in plugs for m in (5, 10, 20, 30)]
+kinds += [(p, s, 1, 20, 20) for p in plugs for s in plugs if p != s]
+site["cables"] = [dict(zip(["plug", "socket", "meters", "amps", "count"], kind), name=f"Cable {n}")
+                  for n, kind in enumerate(kinds)]
+print(json.dumps(site))
+```
+
+**The right answer** comes in seconds. README.md gives 40 amplifiers under a second, and three or four times that if the first search finds no plan.
+
+**What it did.** It took about 60 s on four cores, and exited with 1. Without the strips it takes 15 s, and without the limit on the path it finds a plan in 7 s.
+
+### For the owner to decide
+5. **When a box can't be reached, the reasons don't say why.** In examples/corner.json, set Trunk's `count` to 1, or `max_path_meters` to 50, or `max_cables_per_run` to 1. All three give the same text: "no outlet of its kind is free and has power" for four pieces, and "Corner box isn't connected". A crew that's one trunk short could go looking for more outlets. Should a box get a reason, as equipment does?
+
+### What I tried
+- **Single runs with no drop:** 1,000 stocks with up to four connectors, adapters, and limits on the path and on the cables joined. A separate search of mine found no run that the program missed, and no cheaper one.
+- **Wild sites:** about 1,000 with up to 4 generators, 6 boxes and 10 pieces, with ties, every limit, and in a third of them numbers at the ends of their ranges. None panicked or took over 10 s. The 277 plans passed the audit, and each site got a plan again with only the cables that its plan had used.
+- **Tight balance:** 192 streets of 6 to 36 amplifiers that have a plan. A phase gap of 0.5 A or 1 A was always met, and 0.1 A was missed in 7 of 48. With every phase exactly full, it solved all of up to 18 amplifiers, and none of 27 or 36. That seems fair for a bounded search.
+- **The command:** one, two and four cores give the same plan. A link, a pipe, a folder, its own output and bad values of `--effort` were each read or refused rightly. So were nulls, empty lists, counts of 0 and 100,000, and names with wide or combining characters.
+
 ## 2027-01-08, at 4b9f011
 One bug, about time. I saw no unsafe plan, broken tie, wrong figure or panic. Times are from `stet build`, on four cores.
 
