@@ -14,6 +14,9 @@ The owner has decided these:
 - **Balance.** Load is balanced among each generator's phases, and not between generators, so one may be at its limit while another is idle.
 - **The search** stays bounded, even if it can miss a plan.
 - **The best attempt,** when the drop can't be kept, is the one that's the fewest volts over in all. So it may name several pieces that are a little over, where another wiring has just one that's far over.
+- **Detours.** One that the plan doesn't contradict gets no warning.
+- **An unmarked mixer** needn't be mentioned in the report, even if it falls silent while the singers are "heard".
+- **Only a limit judges the drop.** With `volts` and no limit, any drop is printed without a warning.
 
 ## Rules that must always hold
 1. Every piece of equipment gets power, from exactly one generator, and nothing is fed twice.
