@@ -438,3 +438,72 @@ test "a tie that can't be kept exits with 1, and the reason names the generator"
     }
   })
 }
+
+const two_towers_json: Str = embed "../test/sites/two_towers.json"
+const two_trunks_json: Str = embed "../test/sites/two_trunks.json"
+
+test "two towers share the long cables" with scenarios {
+  expected = """
+    POWER PLAN: 2 runs, 6 cables, 90 m
+    WARNING: no equipment is marked as main vocals.
+    WARNING: no equipment is marked as backup vocals.
+
+    CABLE LAYING LIST
+    From      Outlet       To          Needs  Cables, from the outlet on
+    Truck     1: NBR20 L1  East tower   42 m  Long #1 (25 m) + Short #1 (10 m) + Short #2 (10 m)
+    Portable  1: NBR20 L1  West tower   42 m  Long #2 (25 m) + Short #3 (10 m) + Short #4 (10 m)
+
+    Spare cables: 16 x Short
+    Unused generators and boxes: none
+
+    LOADS IN AMPS (a limit is 80% of the branch's lowest rating)
+    Branch          L1  L2  L3  Limit  Used  Phase gap
+    Truck         5.00   -   -  16.00   32%
+      East tower  5.00   -   -  16.00   32%
+    Portable      5.00   -   -  16.00   32%
+      West tower  5.00   -   -  16.00   32%
+
+    IF A GENERATOR STOPS
+    Truck: the singers are NOT HEARD.
+      Silent: East tower
+    Portable: the singers are NOT HEARD.
+      Silent: West tower
+
+    """
+  expect_plan(two_towers_json, expected)
+}
+
+test "two boxes share the long trunks" with scenarios {
+  expected = """
+    POWER PLAN: 4 runs, 8 cables, 100 m
+    WARNING: no equipment is marked as main vocals.
+    WARNING: no equipment is marked as backup vocals.
+
+    CABLE LAYING LIST
+    From      Outlet       To          Needs  Cables, from the outlet on
+    Truck     1: CEE32     East box     42 m  Long trunk #1 (25 m) + Short trunk #1 (10 m) + Short trunk #2 (10 m)
+    East box  1: NBR20 L1  East tower    4 m  Lead #1 (5 m)
+    Trailer   1: CEE32     West box     42 m  Long trunk #2 (25 m) + Short trunk #3 (10 m) + Short trunk #4 (10 m)
+    West box  1: NBR20 L1  West tower    4 m  Lead #2 (5 m)
+
+    Spare cables: 16 x Short trunk
+    Unused generators and boxes: none
+
+    LOADS IN AMPS (a limit is 80% of the branch's lowest rating)
+    Branch            L1    L2    L3  Limit  Used  Phase gap
+    Truck           5.00  0.00  0.00  32.00   16%       5.00
+      East box      5.00  0.00  0.00  25.60   20%
+        East tower  5.00     -     -  16.00   32%
+    Trailer         5.00  0.00  0.00  32.00   16%       5.00
+      West box      5.00  0.00  0.00  25.60   20%
+        West tower  5.00     -     -  16.00   32%
+
+    IF A GENERATOR STOPS
+    Truck: the singers are NOT HEARD.
+      Silent: East tower
+    Trailer: the singers are NOT HEARD.
+      Silent: West tower
+
+    """
+  expect_plan(two_trunks_json, expected)
+}

@@ -178,3 +178,30 @@ test "ties can't put both vocal systems on one generator" {
 
   expect false
 }
+
+const two_towers_json: Str = embed "../test/sites/two_towers.json"
+
+fn lengths_laid(site: Site) -> List<List<Int>> {
+  make_plan(site).runs.map(run => run.cables.map(cable => site.stock[cable.stock].length / 100))
+}
+
+test "long cables are shared where the short ones are few, with no limit on joining them" {
+  source = two_towers_json
+    .replace(`, "max_cables_per_run": 3`, "")
+    .replace("40, 0]", "30, 0]")
+    .replace(`"meters": 25`, `"meters": 20`)
+    .replace(`10, "amps": 20, "count": 20`, `5, "amps": 20, "count": 6`)
+  expect lengths_laid(site_file.read(source)) == [[20, 5, 5, 5], [20, 5, 5, 5]]
+}
+
+test "ten towers get one long cable each" {
+  var site = site_file.read(two_towers_json)
+  tower = copy site.units[2]
+  site.units.truncate(1)
+  site.units[0].kind = :generator(10_000, 1)
+  site.units[0].banks[0].count = 10
+  site.units.grow_by(10, tower)
+  site.stock[0].count = 10
+  site.stock[1].count = 100
+  expect lengths_laid(site).all(run => run == [25, 10, 10])
+}
