@@ -77,6 +77,8 @@ A limit needs `volts`. If no wiring that was tried keeps the limits, it exits wi
 ## How it chooses
 Among safe plans, it looks for the lowest total of the cable's length, 5 m for each cable, and 25 m for each amp between a generator's busiest and idlest phases. If it finds none, it searches again for one that saves cables, and then improves that by the same measure. Load isn't balanced between generators.
 
+While some equipment is left out, the search now and then holds each run to a share of each kind of cable, so that one run doesn't take all the long ones.
+
 Tied equipment is only tried on outlets that its generator feeds, or in boxes that then go to that generator. Now and then the search empties a few neighboring boxes, so that the generators can trade them. A street takes about as long with ties as without. With no spare cable, it missed the plan of about 1 in 100 made-up streets with ties.
 
 That search takes no notice of the drop. If its plan is over a limit on the drop, another search goes on from there, and changes cables, outlets, phases and generators. Among the plans that keep the limits, it uses the same measure.
@@ -121,6 +123,7 @@ The scripts in test/ need python3, and share no code with the program:
 - planted.py has the program solve 98 streets that are known to have a plan, and audits each. They include streets with no spare cable, power strips, three-phase equipment, generators with one or two lines, measured ways and every limit.
 - planted_drops.py does the same for 15 streets whose limits on the drop are just what a known wiring loses. Four have about 45 amplifiers and no spare cable.
 - planted_ties.py does the same for 10 streets whose generators' stretches overlap, with all, half and three of the equipment tied. All but one have no spare cable.
+- shared_cables.py does the same for 300 sites whose runs were laid with any mix of lengths, and not with the cheapest.
 - detours.py audits the warnings for 100 sites with ways measured between any two units.
 - missing_cables.py tries 300 small files. Where a refusal asks for just one run, it adds that cable, and requires a plan.
 - small_sites.py gives the program 200 small files, and tries every wiring of each. The program has to print a plan exactly when there is one, and it has to be the cheapest and pass the audit. src/exhaustive.tests compares the planner with 150 more, judged by the proved check.

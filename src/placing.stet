@@ -4,9 +4,13 @@ import ./cabling { Chain, Request }
 import ./draft { Draft, outlet_limit }
 import ./site { Site }
 
+// The cheapest cables for one run may leave too few of a kind for the others. So a run may be held
+// to a random number of some kinds, or to its share of each kind if that many runs were alike.
+pub type Rationing = off | at_random | shared_by(runs: Int)
+
 // `noise` is the most that's added at random to an outlet's cost. Above 0, it also lets a unit
 // pass over some kinds of cable, which leaves them for another that has no choice.
-pub type Placer { pub rng: Rng, pub noise: Int = 0 }
+pub type Placer { pub rng: Rng, pub noise: Int = 0, pub rationing: Rationing = :off }
 
 // `extra` is all of the cost but the cables', and `distance` is the least that they can add up to.
 data Candidate { source: Size, bank: Size, extra: Int, distance: Int }
@@ -20,6 +24,19 @@ fn path_allowance(site: Site, draft: Draft, unit: Size) -> Int {
   }
 
   most - deepest
+}
+
+// Returns how many cables of each kind the next run may take.
+fn Placer.rations(edit self, site: Site, draft: Draft) -> List<Int> {
+  is_choosy = @noise > 0 and @rng.chance(0.3)
+  List.filled_by(site.stock.size, kind => {
+    left = draft.cables_left[kind]
+    match @rationing {
+      :off => if is_choosy and @rng.chance(0.3) { 0 } else { left }
+      :at_random => if left > 0 and @rng.chance(0.3) { @rng.below(left) } else { left }
+      :shared_by(runs) => min(left, site.stock[kind].count.ceil_div(runs))
+    }
+  })
 }
 
 // Plugs a unit straight into a source. `surcharge` says what a source adds to the cost, or none if
@@ -55,8 +72,7 @@ fn Placer.plug_directly(
   }
 
   candidates.sort_by_int(candidate => candidate.extra + candidate.distance)
-  is_choosy = @noise > 0 and @rng.chance(0.3)
-  left = draft.cables_left.map(count => if is_choosy and @rng.chance(0.3) { 0 } else { count })
+  left = @rations(site, draft)
   inlet = site.units[unit].inlet else panic("a generator is never plugged in")
   allowance = path_allowance(site, draft, unit)
   load = draft.load(unit)

@@ -2,7 +2,7 @@
 // The seeds and the number of rounds are fixed, so the same site always gets the same plan.
 import random { Rng }
 import ./draft { Draft }
-import ./placing { Placer }
+import ./placing { Placer, Rationing }
 import ./prices { Prices }
 import ./site { Site }
 
@@ -78,9 +78,19 @@ fn choose_to_trade(site: Site, draft: Draft, center: Size, edit rng: Rng) -> Lis
   units
 }
 
+// Chooses for a round in which some equipment is left out, perhaps for want of another's cables.
+fn choose_rationing(site: Site, edit rng: Rng) -> Rationing {
+  match rng.below(10) {
+    0 => :at_random
+    1 => :shared_by(rng.between(1, site.units.size))
+    else => :off
+  }
+}
+
 // `suspect` is a unit whose run is to be laid again.
 fn rework(site: Site, edit draft: Draft, edit placer: Placer, suspect: Size? = none) {
   var waiting = placer.rng.sample(draft.unpowered(site), 4)
+  placer.rationing = if waiting.is_empty() { :off } else { choose_rationing(site, edit placer.rng) }
   center = if suspect is some(unit) {
     draft.unplug(unit)
     waiting.push_unique(unit)
