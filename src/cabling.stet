@@ -1,4 +1,6 @@
-// Chooses the cables for one run, from what's left of the stock.
+// Chooses the cables for one run, from what's left of the stock. The adapters come first, since
+// they decide which connectors the run passes. Extensions with any of those then make up the
+// length, and it makes no difference where each one goes.
 import ./prices { Prices, usual }
 import ./site { Connector, Site, Stock }
 
@@ -40,27 +42,64 @@ data Usable {
   left: Int,
 }
 
-fn Usable.is_like(self, other: Usable) -> Bool {
-  @length == other.length
-    and @plug == other.plug
-    and @socket == other.socket
-    and @resistance == other.resistance
+fn Usable.is_adapter(self) -> Bool { @plug != @socket }
+
+// `kinds` has the longest first. `thickest_first` has places in it, if the resistance matters.
+type Pile { kinds: List<Usable> = [], thickest_first: List<Size> = [] }
+
+fn Pile.rank_by_thickness(edit self) {
+  @thickest_first = List<Size>.filled_by(@kinds.size, place => place)
+  kinds = @kinds
+  @thickest_first.sort_by(place => F64(kinds[place].resistance) / F64(kinds[place].length))
+}
+
+// Returns the fewest cables that make up a length, of the kinds from `first` on.
+fn Pile.fewest(self, first: Size, length: Int) -> Int? {
+  if length <= 0 { return 0 }
+  var count = 0, missing = length
+  for cable in @kinds[first..] {
+    if cable.length * cable.left >= missing { return count + missing.ceil_div(cable.length) }
+    count += cable.left
+    missing -= cable.length * cable.left
+  }
+
+  none
+}
+
+// Returns the least resistance that those kinds could have over a length, even if they were cut.
+fn Pile.least_resistance(self, first: Size, length: Int) -> Int {
+  var resistance = 0, missing = length
+  for place in @thickest_first {
+    if place < first { continue }
+    cable = @kinds[place]
+    if cable.length * cable.left >= missing {
+      return resistance + missing * cable.resistance / cable.length
+    }
+
+    resistance += cable.resistance * cable.left
+    missing -= cable.length * cable.left
+  }
+
+  resistance
 }
 
 type Search {
   request: Request,
   max_cables: Int,
-  usable: List<Usable>,  // longest first, with those that are alike together
+  usable: Pile,
+  adapters: List<Size> = [],  // places in `usable`
   adapters_needed: List<Int?>,
-  // These two are only filled in if the request minds the resistance.
-  thickest_first: List<Size> = [],  // places in `usable`
-  adapters_resistance: List<Int?> = [],
+  adapters_resistance: List<Int?> = [],  // This is only filled in if the resistance matters.
+  // The chain so far has its adapters in order, and then its extensions.
   chain: Chain = Chain { cables: [], length: 0 },
   resistance: Int = 0,
+  visits: List<Int>,              // how often the chain passes each connector
+  extensions: Pile = Pile {},     // those that fit one of these connectors
+  tried: Set<List<Int>> = Set(),  // the adapters that were left, for each chain that was begun
   best: Chain? = none,
   // How far the best chain is over the wanted resistance, and then its cost. Lower is better.
   best_rank: (Int, Int) = (0, Int.max_value()),
-  steps: Int = 0,
+  steps_left: Int = 0,
 }
 
 // For each connector, the fewest adapters that lead from it to `goal`, or none if none do.
@@ -98,183 +137,233 @@ fn adapters_resistance(usable: [Usable], connector_count: Size, goal: Size) -> L
   least
 }
 
-fn thickest_first(usable: [Usable]) -> List<Size> {
-  var places = List<Size>.filled_by(usable.size, place => place)
-  places.sort_by(place => F64(usable[place].resistance) / F64(usable[place].length))
-  places
+// Returns the chain's rank with this much added, or none if it would be of no use or no better.
+fn Search.rank_with(self, length: Int, count: Int, resistance: Int) -> (Int, Int)? {
+  cost = @chain.cost(@request.prices) + length + count * @request.prices.cable
+  total = @resistance + resistance
+  rank = (max(total - (@request.wanted_resistance else 0), 0), cost)
+  is_of_use =
+    @chain.cables.size + count <= @max_cables and @chain.length + length <= @request.max_length
+  if is_of_use and rank < @best_rank { rank } else { none }
 }
 
-// Returns the sockets that one or more of the adapters left can turn this one into.
-fn Search.sockets_beyond(self, socket: Size) -> List<Size> {
-  var beyond = List<Size>(), from = socket, followed = 0
-  loop {
-    for cable in @usable {
-      if cable.plug == from and cable.socket != from and cable.left > 0 {
-        beyond.push_unique(cable.socket)
-      }
-    }
-
-    from = beyond.get(followed) else return beyond
-    followed += 1
-  }
+fn Search.push(edit self, cable: Usable) {
+  @chain.cables.push(cable.stock)
+  @chain.length += cable.length
+  @resistance += cable.resistance
 }
 
-// Whether `extend` could still add a kind of cable, next or after some adapters.
-fn Search.can_add(self, place: Size, socket: Size, first_extension: Size, beyond: [Size]) -> Bool {
-  cable = @usable[place]
-  is_next = cable.plug == socket and (cable.socket != socket or place >= first_extension)
-  is_next or beyond.has(cable.plug)
+fn Search.pop(edit self, cable: Usable) {
+  _ = @chain.cables.pop()
+  @chain.length -= cable.length
+  @resistance -= cable.resistance
 }
 
-// Whether the longest cables that `extend` could still add would make up the missing length.
-fn Search.can_reach(self, socket: Size, first_extension: Size) -> Bool {
-  beyond = @sockets_beyond(socket)
-  var length = @chain.length, room = @max_cables - @chain.cables.size
-  for place, cable in @usable {
-    if not @can_add(place, socket, first_extension, beyond) { continue }
-    count = min(cable.left, room)
-    length += count * cable.length
-    room -= count
-  }
-
-  length >= @request.min_length
-}
-
-// Whether some cable that fits the inlet could still be added without going over the length.
-fn Search.can_end(self, socket: Size) -> Bool {
-  inlet = @request.to.id
-  @usable.any(cable => {
-    cable.socket == inlet
-      and (socket == inlet or cable.plug != inlet)
-      and cable.left > 0
-      and @chain.length + cable.length <= @request.max_length
-  })
-}
-
-// Returns the least by which the chain would be over the wanted resistance. It still needs the
-// missing length, in at best the thickest cables, and the adapters that lead to the inlet.
-fn Search.least_excess(self, missing: Int, socket: Size, first_extension: Size) -> Int {
-  wanted = @request.wanted_resistance else return 0
-  beyond = @sockets_beyond(socket)
-  var resistance = @resistance, to_add = missing
-  for place in @thickest_first {
-    if to_add == 0 { break }
-    if not @can_add(place, socket, first_extension, beyond) { continue }
-    cable = @usable[place]
-    length = min(to_add, cable.length * cable.left)
-    resistance += length * cable.resistance / cable.length
-    to_add -= length
-  }
-
-  adapters = @adapters_resistance[socket] else panic("some adapters lead to the inlet")
-  max(max(resistance, @resistance + adapters) - wanted, 0)
-}
-
-// Tries each way to finish the chain, which now ends in `socket`. The order of plain extensions
-// makes no difference, so only those from `first_extension` on are tried.
-fn Search.extend(edit self, socket: Size, first_extension: Size) {
-  adapters = @adapters_needed[socket] else return
-  prices = @request.prices
-  missing = max(@request.min_length - @chain.length, 0)
-  excess = @least_excess(missing, socket, first_extension)
-  if missing == 0 and adapters == 0 and not @chain.cables.is_empty() {
-    rank = (excess, @chain.cost(prices))
-    if rank < @best_rank {
-      @best = @chain
-      @best_rank = rank
-    }
-
+// Tries each way to make up the missing length, with the extensions from `first` on.
+fn Search.add_extensions(edit self, first: Size, missing: Int) {
+  if missing == 0 and not @chain.cables.is_empty() {
+    @best_rank = @rank_with(0, 0, 0) else return
+    @best = @chain
     return
   }
 
-  more = max(max(adapters, 1), missing.ceil_div(@usable[0].length))
-  if @chain.cables.size + more > @max_cables or @steps == max_steps { return }
-  if (excess, @chain.cost(prices) + missing + more * prices.cable) >= @best_rank { return }
+  count = @extensions.fewest(first, missing) else return
+  resistance = @extensions.least_resistance(first, missing)
+  if @rank_with(missing, count, resistance) is none or @steps_left == 0 { return }
 
-  // Dead ends mustn't use up the steps before there's a chain.
-  if @best is none and not (@can_end(socket) and @can_reach(socket, first_extension)) { return }
-
-  @steps += 1
-  for place in 0..@usable.size {
-    cable = @usable[place]
-    is_extension = cable.plug == cable.socket
-    if cable.plug != socket or cable.left == 0 or (is_extension and place < first_extension) {
-      continue
-    }
-
-    if @chain.length + cable.length > @request.max_length { continue }
-
+  @steps_left -= 1
+  var previous: (Int, Int)? = none
+  for place in first..@extensions.kinds.size {
     // Of cables that are alike, only the first that's left is tried, since the rest get no further.
-    if place > 0 and @usable[place - 1].left > 0 and @usable[place - 1].is_like(cable) { continue }
+    cable = @extensions.kinds[place]
+    if cable.left == 0 or previous == (cable.length, cable.resistance) { continue }
+    previous = (cable.length, cable.resistance)
 
-    // Once the chain is long enough, a cable is only worth adding if it leads toward the inlet, or
-    // is an adapter that may lead around a thin one.
-    is_way_around = not is_extension and @request.wanted_resistance is not none
-    if missing == 0
-        and adapters > 0
-        and @adapters_needed[cable.socket] != adapters - 1
-        and not is_way_around {
-      continue
+    if cable.length >= missing {
+      if @rank_with(cable.length, 1, cable.resistance) is none { continue }
+    } else if @rank_with(missing, missing.ceil_div(cable.length), resistance) is none {
+      return  // It would take even more of the shorter ones.
     }
 
-    @usable[place].left -= 1
-    @chain.cables.push(cable.stock)
-    @chain.length += cable.length
-    @resistance += cable.resistance
-    @extend(cable.socket, if is_extension { place } else { 0 })
-    @resistance -= cable.resistance
-    @chain.length -= cable.length
-    _ = @chain.cables.pop()
-    @usable[place].left += 1
+    @extensions.kinds[place].left -= 1
+    @push(cable)
+    @add_extensions(place, max(missing - cable.length, 0))
+    @pop(cable)
+    @extensions.kinds[place].left += 1
   }
 }
 
-// Returns the cheapest chain that it finds. `left` says how many of each kind may be used.
-pub fn find(site: Site, left: [Int], request: Request) -> Chain? {
-  minds_resistance = request.wanted_resistance is not none
-  var usable = List<Usable>()
+// Finishes a chain whose adapters lead to the inlet.
+fn Search.finish(edit self, missing: Int) {
+  var grain = 0
+  @extensions.kinds.clear()
+  @extensions.kinds.reserve(@usable.kinds.size)
+  for cable in @usable.kinds {
+    if cable.is_adapter() or @visits[cable.plug] == 0 { continue }
+    @extensions.kinds.push(cable)
+    grain = grain.gcd(cable.length)
+  }
+
+  if @request.wanted_resistance is not none { @extensions.rank_by_thickness() }
+
+  // Extensions that all come in steps of 5 m can't add 22 m without adding 25.
+  @add_extensions(0, if grain == 0 { missing } else { missing.round_up(grain) })
+}
+
+// Whether the chain, which ends in `socket`, could become the best with at least `adapters` more.
+fn Search.is_promising(self, socket: Size, adapters: Int) -> Bool {
+  missing = max(@request.min_length - @chain.length, 0)
+  longest = if adapters == 0 {
+    0
+  } else {
+    @usable.kinds[@adapters.first() else return false].length
+  }
+
+  others = @usable.fewest(0, missing - adapters * longest) else return false
+  resistance = if @request.wanted_resistance is none {
+    0
+  } else {
+    to_inlet = @adapters_resistance[socket] else panic("some adapters lead to the inlet")
+    max(@usable.least_resistance(0, missing), to_inlet)
+  }
+
+  @rank_with(missing, adapters + others, resistance) is not none
+}
+
+// Tries each way to go on from a chain of adapters that ends in `socket`. One that leads away from
+// the inlet may still reach other extensions, add length, or get around a thin one.
+fn Search.add_adapters(edit self, socket: Size) {
+  needed = @adapters_needed[socket] else return
+  if not @is_promising(socket, needed) or @steps_left == 0 { return }
+
+  // The same adapters in another order get no further.
+  if @chain.cables.size > 2 and not @tried.put(@adapters.map(place => @usable.kinds[place].left)) {
+    return
+  }
+
+  if not @chain.cables.is_empty() { @steps_left -= 1 }
+
+  @visits[socket] += 1
+  if needed == 0 { @finish(max(@request.min_length - @chain.length, 0)) }
+
+  // It takes two adapters to leave the inlet's connector and come back.
+  if needed > 0 or @is_promising(socket, 2) {
+    for place in @next_adapters(socket, needed) {
+      cable = @usable.kinds[place]
+      @usable.kinds[place].left -= 1
+      @push(cable)
+      @add_adapters(cable.socket)
+      @pop(cable)
+      @usable.kinds[place].left += 1
+    }
+  }
+
+  @visits[socket] -= 1
+}
+
+// Lists the adapters that fit a socket. Those to a new connector come first, and then those toward
+// the inlet, so that going in circles doesn't use up the steps before there's a chain.
+fn Search.next_adapters(self, socket: Size, needed: Int) -> List<Size> {
+  var places = List<Size>(), previous: (Size, Int, Int)? = none
+  for place in @adapters {
+    cable = @usable.kinds[place]
+    if cable.plug != socket or cable.left == 0 { continue }
+    if previous != (cable.socket, cable.length, cable.resistance) { places.push(place) }
+    previous = (cable.socket, cable.length, cable.resistance)
+  }
+
+  places.sort_by(place => {
+    next = @usable.kinds[place].socket
+    (@visits[next] > 0, @adapters_needed[next] != needed - 1)
+  })
+
+  places
+}
+
+// Moves each extension to the first place among the adapters where it fits.
+fn Chain.put_in_order(edit self, site: Site) {
+  adapters = @cables.count(place => site.stock[place].plug != site.stock[place].socket)
+  for at in adapters..@cables.size {
+    extension = @cables.remove(at)
+    plug = site.stock[extension].plug
+    place = @cables[..at].find_where(
+      other => site.stock[other].plug == plug and site.stock[other].socket != plug
+    )
+    @cables.insert(place else at, extension)
+  }
+}
+
+// Lists the kinds of cable that are left and can carry the load, in no order.
+fn usable_kinds(site: Site, left: [Int], request: Request) -> List<Usable> {
+  var kinds = List<Usable>()
+  kinds.reserve(site.stock.size)
   for place, stock in site.stock {
     if left[place] == 0 or stock.plug.is_three_phase != request.to.is_three_phase { continue }
     if site.limits.allowed(stock.rating) < request.load { continue }
-    usable.push(Usable {
+    kinds.push(Usable {
       stock: place,
       plug: stock.plug.id,
       socket: stock.socket.id,
       length: stock.length,
       rating: stock.rating,
-      resistance: if minds_resistance { milliohms(stock) } else { 0 },
+      resistance: if request.wanted_resistance is none { 0 } else { milliohms(stock) },
       left: left[place],
     })
   }
 
-  if usable.is_empty() or request.min_length > request.max_length { return none }
-  if usable.sum(cable => cable.length * cable.left) < request.min_length { return none }
+  kinds
+}
+
+// Returns none if it takes no search to see that there's no chain.
+fn Search.new(site: Site, left: [Int], request: Request) -> Search? {
+  var kinds = usable_kinds(site, left, request)
+  connector_count = site.connector_names.size
+  needed = adapters_needed(kinds, connector_count, request.to.id)
+  if needed[request.from.id] is none { return none }
+  kinds.retain(cable => needed[cable.socket] is not none)
+  if kinds.sum(cable => cable.length * cable.left) < request.min_length { return none }
 
   // Of two cables that are alike, the thinner goes first, which saves the other for a heavy load.
-  usable.sort_by(
-    cable => (-cable.length, cable.plug, cable.socket, -cable.resistance, cable.rating)
-  )
+  kinds.sort_by(cable => (-cable.length, -cable.resistance, cable.plug, cable.socket, cable.rating))
   var search = Search {
     request,
     max_cables: site.limits.max_cables_per_run else Int.max_value(),
-    adapters_needed: adapters_needed(usable, site.connector_names.size, request.to.id),
-    usable,
+    usable: Pile { kinds },
+    adapters_needed: needed,
+    visits: List.filled(connector_count, 0),
   }
 
-  if minds_resistance {
-    search.thickest_first = thickest_first(search.usable)
+  for place, cable in search.usable.kinds {
+    if cable.is_adapter() { search.adapters.push(place) }
+  }
+
+  if request.wanted_resistance is not none {
+    search.usable.rank_by_thickness()
     search.adapters_resistance =
-      adapters_resistance(search.usable, site.connector_names.size, request.to.id)
+      adapters_resistance(search.usable.kinds, connector_count, request.to.id)
   }
 
-  search.extend(request.from.id, 0)
+  search
+}
+
+fn Search.run(edit self, steps: Int) {
+  @steps_left = steps
+  @tried.clear()
+  @add_adapters(@request.from.id)
+}
+
+// Returns the cheapest chain that it finds. `left` says how many of each kind may be used.
+pub fn find(site: Site, left: [Int], request: Request) -> Chain? {
+  var search = try Search(site, left, request)
+  search.run(max_steps)
 
   // Chains with too much resistance only get their turn now, so that they don't use up the steps.
-  if minds_resistance and search.best is none {
-    search.steps = 0
+  if request.wanted_resistance is not none and search.best is none {
     search.best_rank = (Int.max_value(), 0)
-    search.extend(request.from.id, 0)
+    search.run(max_steps)
   }
 
-  take search.best
+  var chain = try take search.best
+  chain.put_in_order(site)
+  chain
 }

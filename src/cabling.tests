@@ -221,3 +221,55 @@ test "a large stock gives a run within the resistance of some of its cables that
     expect (seed, found.sum(place => resistance_of(offers[place])) <= milliohms) == (seed, true)
   }
 }
+
+fn cost_of(offers: [Offer], places: [Size]) -> Int {
+  places.sum(place => offers[place].meters * 100 + 500)
+}
+
+// Tries every string of cables that begins with `taken` and has up to `most` of them.
+fn cheapest(offers: [Offer], wanted: Request, most: Int, taken: [Size] = []) -> Int? {
+  socket = if taken.last() is some(last) { offers[last].socket } else { 0 }
+  length = taken.sum(place => offers[place].meters * 100)
+  if length > wanted.max_length { return none }
+  if not taken.is_empty() and socket == wanted.to.id and length >= wanted.min_length {
+    return cost_of(offers, taken)
+  }
+
+  var costs = List<Int>()
+  for place, offer in offers {
+    is_left = taken.count(other => other == place) < offer.count
+    if offer.plug != socket or not is_left or taken.size == most { continue }
+    if cheapest(offers, wanted, most, taken + [place]) is some(cost) { costs.push(cost) }
+  }
+
+  costs.min()
+}
+
+test "a small stock with adapters both ways gives its cheapest run, in an order that fits" {
+  var found = 0
+  for seed in 0..2000 {
+    var rng = random.new(seed)
+    offers = List.filled_by(rng.between(3, 9), _ => Offer {
+      plug: rng.below(3),
+      socket: rng.below(3),
+      meters: [1, 1, 2, 5, 10, 25][rng.below(6)],
+      amps: 10,
+      count: rng.between(1, 2),
+    })
+
+    var site = site_of(offers), wanted = request(rng.below(50), rng.below(3))
+    most = rng.between(1, 7)
+    site.limits.max_cables_per_run = most
+    if rng.chance(0.5) { wanted.max_length = wanted.min_length + rng.below(5) * 100 }
+
+    cables = chosen(site, wanted)
+    expect (seed, cables.map(places => cost_of(offers, places)))
+      == (seed, cheapest(offers, wanted, most))
+    places = cables else continue
+    expect [0] + places.map(place => Int(offers[place].socket))
+      == places.map(place => Int(offers[place].plug)) + [wanted.to.id]
+    found += 1
+  }
+
+  expect found >= 300
+}
