@@ -16,6 +16,19 @@ pub data Request {
   prices: Prices = usual,
   // In milliohms. If no chain is within this, the one that comes closest is taken.
   wanted_resistance: Int? = none,
+  // A chain that's over either of these is of no use. The second needs a wanted resistance.
+  max_cost: Int = Int.max_value(),
+  max_resistance: Int = Int.max_value(),
+}
+
+// Whether each chain that suits this request suits the other too.
+pub fn Request.is_within(self, other: Request) -> Bool {
+  (@from, @to, @prices) == (other.from, other.to, other.prices)
+    and @load >= other.load
+    and @min_length >= other.min_length
+    and @max_length <= other.max_length
+    and @max_cost <= other.max_cost
+    and @max_resistance <= other.max_resistance
 }
 
 // `cables` are places in the site's stock, from the outlet on.
@@ -142,8 +155,10 @@ fn Search.rank_with(self, length: Int, count: Int, resistance: Int) -> (Int, Int
   cost = @chain.cost(@request.prices) + length + count * @request.prices.cable
   total = @resistance + resistance
   rank = (max(total - (@request.wanted_resistance else 0), 0), cost)
-  is_of_use =
-    @chain.cables.size + count <= @max_cables and @chain.length + length <= @request.max_length
+  is_of_use = @chain.cables.size + count <= @max_cables
+    and @chain.length + length <= @request.max_length
+    and cost <= @request.max_cost
+    and total <= @request.max_resistance
   if is_of_use and rank < @best_rank { rank } else { none }
 }
 

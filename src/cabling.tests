@@ -123,6 +123,25 @@ test "a longer cable is taken if it has less resistance, even if that's still to
   expect chosen(site, within(10, 0)) == [1]
 }
 
+test "a chain that costs too much, or has too much resistance, isn't taken" {
+  site = site_of([extension(10), Offer { ..extension(30), mm2: 6 }])
+  expect chosen(site, Request { ..request(10), max_cost: 1500 }) == [0]
+  expect chosen(site, Request { ..request(10), max_cost: 1499 }) is none
+  expect chosen(site, Request { ..within(10, 0), max_resistance: 113 }) == [1]
+  expect chosen(site, Request { ..within(10, 0), max_resistance: 112 }) is none
+}
+
+test "a request that's within one with no chain has none either" (
+  offers: List<Offer>,
+  lengths: [Meters; 4],
+  loads: [Meters; 2],
+) {
+  site = site_of(offers.first_items(5))
+  first = Request { ..request(lengths[0], amps: loads[0]), max_length: lengths[1] * 200 }
+  second = Request { ..request(lengths[2], amps: loads[1]), max_length: lengths[3] * 200 }
+  if second.is_within(first) and chosen(site, first) is none { expect chosen(site, second) is none }
+}
+
 test "two thick adapters may stand in for a thin one" {
   site =
     site_of([adapter(0, 2), Offer { ..adapter(0, 1), mm2: 6 }, Offer { ..adapter(1, 2), mm2: 6 }])

@@ -110,6 +110,7 @@ test "an outlook allows for what's lost upstream, and for the others on the line
   alone = draft.outlook(margins, far_speakers, corner_box, banks[2])
   expect alone.wanted_resistance(100) == (8_890_000 - 188 * 9000) / 18_000
   expect alone.cost(399) == 0 and alone.cost(450) == 9_792_000 - 8_890_000
+  expect alone.max_resistance(alone.cost(450)) == 450
 
   // On L2, the trunk counts 33.25 A, and the subwoofer loses 4.5 V more in its own run.
   shared = draft.outlook(margins, far_speakers, corner_box, banks[1])

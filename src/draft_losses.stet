@@ -101,6 +101,11 @@ pub fn Outlook.wanted_resistance(self, percent: Int) -> Int {
   (@allowance * F64(percent) / 100.0).floor().to_int_clamped(0, endless)
 }
 
+// Returns a resistance above which a run's own drop would cost more than `extra`.
+pub fn Outlook.max_resistance(self, extra: Int) -> Int {
+  (max(@allowance, 0.0) + F64(extra) / @price).ceil().to_int_clamped(0, endless)
+}
+
 // The costs are estimates, since they only count the worst equipment on each line.
 pub fn Draft.outlook(self, margins: Margins, unit: Size, source: Size, outlets: Bank) -> Outlook {
   var own = margins.by_unit[unit], added = @nodes[unit].demand.through(outlets.phase)

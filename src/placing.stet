@@ -1,7 +1,7 @@
 // Plugs units into a draft one at a time, each at about the cheapest outlet that can take it.
 import random { Rng }
 import ./cabling { Chain, Request }
-import ./draft { Draft, outlet_limit }
+import ./draft { Draft, Outlook, outlet_limit }
 import ./site { Site }
 
 // The cheapest cables for one run may leave too few of a kind for the others. So a run may be held
@@ -37,6 +37,16 @@ fn Placer.rations(edit self, site: Site, draft: Draft) -> List<Int> {
       :shared_by(runs) => min(left, site.stock[kind].count.ceil_div(runs))
     }
   })
+}
+
+// Narrows a request to the chains that might cost less than this, with their drop.
+fn costing_less(request: Request, cost: Int, outlook: Outlook?) -> Request {
+  for_drop = cost - request.min_length - request.prices.cable
+  Request {
+    ..request,
+    max_cost: cost - 1,
+    max_resistance: outlook?.max_resistance(for_drop) else Int.max_value(),
+  }
 }
 
 // Plugs a unit straight into a source. `surcharge` says what a source adds to the cost, or none if
@@ -89,7 +99,7 @@ fn Placer.plug_directly(
     100
   }
 
-  var best: (Candidate, Chain)? = none, best_cost = Int.max_value()
+  var best: (Candidate, Chain)? = none, best_cost = Int.max_value(), in_vain = List<Request>()
   for candidate in candidates {
     if candidate.extra + candidate.distance + draft.prices.cable >= best_cost { break }
     outlets = site.units[candidate.source].banks[candidate.bank]
@@ -104,7 +114,19 @@ fn Placer.plug_directly(
       wanted_resistance: outlook?.wanted_resistance(drop_percent),
     }
 
-    var chain = cabling.find(site, left, request) else continue
+    // Only a chain that could beat the best is worth looking for, and only once.
+    better = if best is none {
+      request
+    } else {
+      costing_less(request, best_cost - candidate.extra, outlook)
+    }
+
+    if in_vain.any(other => better.is_within(other)) { continue }
+    var chain = cabling.find(site, left, better) else {
+      in_vain.push(better)
+      continue
+    }
+
     if spare_percent > 0 {
       spare = (outlet_limit(site, outlets, unit) - load) * spare_percent / 100
       if cabling.find(site, left, Request { ..request, load: load + spare }) is some(thicker) {
