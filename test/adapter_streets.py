@@ -1,12 +1,9 @@
 """Makes up streets for a crew that owns adapters both ways among its single-phase connectors."""
+import random
+
 from streets import street
 
 PLUGS = ["NBR20", "CEE16", "PowerCON"]
-
-
-def with_cables(site, kinds):
-    fields = ["plug", "socket", "meters", "amps", "count", "mm2"]
-    return {**site, "cables": [dict(zip(fields, kind), name=f"Cable {n}") for n, kind in enumerate(kinds)]}
 
 
 def adapter_street(seed, size, plugs=PLUGS, is_tied=False, **limits):
@@ -24,4 +21,13 @@ def adapter_street(seed, size, plugs=PLUGS, is_tied=False, **limits):
     kinds += [(plug, plug, meters, 20, 8 // len(sections), mm2)
               for plug in plugs for meters in (5, 10, 20, 30) for mm2 in sections]
     kinds += [(plug, socket, 1, 20, 20, 2.5) for plug in plugs for socket in plugs if plug != socket]
-    return with_cables(site, kinds)
+    fields = ["plug", "socket", "meters", "amps", "count", "mm2"]
+    site["cables"] = [dict(zip(fields, kind), name=f"Cable {n}") for n, kind in enumerate(kinds)]
+    return site
+
+
+def with_strips(site, seed, count, street_meters):
+    rng = random.Random(seed)
+    return {**site, "boxes": site["boxes"] + [
+        {"name": f"Strip {n}", "at": [rng.randint(0, street_meters), rng.choice([-6, 6])], "inlet": "NBR20", "amps": 20,
+         "outlets": [{"connector": "NBR20", "amps": 20, "count": 4}]} for n in range(count)]}
