@@ -144,8 +144,42 @@ pub fn Draft.access(self, site: Site, unit: Size, source: Size, bank: Size) -> A
     return :blocked(:no_outlet)
   }
 
-  var added = @nodes[unit].demand.through(outlets.phase), top = source
-  var is_overloaded = added.peak() > outlet_limit(site, outlets, unit)
+  @access_on(site, unit, source, outlet_limit(site, outlets, unit), outlets.phase)
+}
+
+// Whether a source could take an unplugged unit's load, if idle boxes and cables led there.
+pub fn Draft.has_room(self, site: Site, unit: Size, source: Size) -> Bool {
+  is_three_phase = site.units[unit].inlet?.is_three_phase == true
+  for bank, outlets in site.units[source].banks {
+    if @access(site, unit, source, bank) is :open(_) { return true }
+    if is_three_phase
+        or not outlets.connector.is_three_phase
+        or @nodes[source].free_outlets[bank] == 0 {
+      continue
+    }
+
+    // A three-phase box could put it on any line.
+    for line in 0..3 {
+      if @access_on(site, unit, source, outlet_limit(site, outlets, unit), line) is :open(_) {
+        return true
+      }
+    }
+  }
+
+  false
+}
+
+// Says whether a free outlet, with this limit and on this phase, could take a unit's load.
+fn Draft.access_on(
+  self,
+  site: Site,
+  unit: Size,
+  source: Size,
+  limit: Int,
+  phase: Phase?,
+) -> Access {
+  var added = @nodes[unit].demand.through(phase), top = source
+  var is_overloaded = added.peak() > limit
   while @nodes[top].feed is some(feed) {
     if @nodes[top].demand.plus(added).peak() > feed.limit { is_overloaded = true }
     added = added.through(feed.phase)

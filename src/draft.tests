@@ -116,3 +116,15 @@ test "an outlook allows for what's lost upstream, and for the others on the line
   shared = draft.outlook(margins, far_speakers, corner_box, banks[1])
   expect shared.cost(0) == 188 * 33_250 + 4_500_000 - 8_890_000
 }
+
+test "a source has room if its outlet could take the load, or could through a three-phase box" {
+  site = tied_corner([("Cavaquinho", "Portable")])
+  var draft = by_hand(site)
+  for unit in [cavaquinho, far_speakers, spare_vocals] { draft.unplug(unit) }
+  expect draft.has_room(site, far_speakers, corner_box)
+  expect not draft.has_room(site, far_speakers, truck)
+  expect not draft.has_room(site, spare_vocals, corner_box)
+
+  draft.unplug(corner_box)
+  expect draft.has_room(site, far_speakers, truck) and not draft.has_room(site, cavaquinho, truck)
+}

@@ -18,6 +18,7 @@ data Candidate { source: Size, bank: Size, extra: Int, distance: Int }
 // Returns how much cable the electrician allows from a generator to this unit, given its branch.
 fn path_allowance(site: Site, draft: Draft, unit: Size) -> Int {
   most = site.limits.max_path else return Int.max_value()
+  if site.units[unit].banks.is_empty() { return most }
   var deepest = 0
   for below in 0..site.units.size {
     if draft.root(below) == unit { deepest = max(deepest, draft.path_length(below)) }
@@ -59,11 +60,16 @@ fn Placer.plug_directly(
   surcharge: fn(Size) -> Int?,
 ) -> Bool {
   margins = draft.margins(site)
+  allowance = path_allowance(site, draft, unit)
   var candidates = List<Candidate>()
   for source, supplier in site.units {
     if supplier.banks.is_empty() { continue }
     charge = surcharge(source) else continue
     distance = site.needed_length(source, unit)
+    if site.limits.max_path is not none and draft.path_length(source) + distance > allowance {
+      continue
+    }
+
     for bank in 0..supplier.banks.size {
       :open(balance) = draft.access(site, unit, source, bank) else continue
       drop = if margins is some(known) {
@@ -81,10 +87,10 @@ fn Placer.plug_directly(
     }
   }
 
+  if candidates.is_empty() { return false }
   candidates.sort_by_int(candidate => candidate.extra + candidate.distance)
   left = @rations(site, draft)
   inlet = site.units[unit].inlet else panic("a generator is never plugged in")
-  allowance = path_allowance(site, draft, unit)
   load = draft.load(unit)
   is_box = site.units[unit].kind is :box(_)
 
@@ -151,6 +157,13 @@ fn is_idle_box(site: Site, draft: Draft, unit: Size) -> Bool {
   site.units[unit].kind is :box(_) and draft.source(unit) is none and draft.load(unit) == 0
 }
 
+// Keeps the sources from which some string of boxes might feed a unit within the limit on the path.
+fn keep_within_reach(site: Site, draft: Draft, unit: Size, edit sources: List<Size>) {
+  if site.limits.max_path is none { return }
+  allowance = path_allowance(site, draft, unit)
+  sources.retain(source => draft.path_length(source) + site.least_length(source, unit) <= allowance)
+}
+
 // Plugs a unit into an idle box, and that into another if need be, until one can get power.
 fn Placer.plug_through_boxes(edit self, site: Site, edit draft: Draft, unit: Size) -> Bool {
   var live = List<Size>()
@@ -158,9 +171,9 @@ fn Placer.plug_through_boxes(edit self, site: Site, edit draft: Draft, unit: Siz
     if not supplier.banks.is_empty() and draft.is_live(site, source) { live.push(source) }
   }
 
-  if draft.tied_to(unit) is some(generator) {
-    live.retain(source => draft.root(source) == generator)
-  }
+  keep_within_reach(site, draft, unit, edit live)
+  live.retain(source => draft.has_room(site, unit, source))
+  if live.is_empty() { return false }
 
   // The way on to the nearest power counts too, which draws a string of boxes toward it.
   var surcharges = List<Int?>.filled(site.units.size, none)
@@ -175,6 +188,8 @@ fn Placer.plug_through_boxes(edit self, site: Site, edit draft: Draft, unit: Siz
     string.push(top)
     top = draft.root(top)
     surcharges[top] = none
+    keep_within_reach(site, draft, top, edit live)
+    if live.is_empty() { break }
     if @plug_directly(site, edit draft, top, source => if live.has(source) { 0 } else { none }) {
       return true
     }

@@ -1,4 +1,5 @@
 import ./plan
+import ./site { MeasuredWay, Position }
 import ./samples {
   cavaquinho, corner, corner_box, corner_with, far_speakers, lead_vocals, portable, spare_vocals,
   subwoofer, truck,
@@ -38,4 +39,15 @@ test "the path through a box counts toward the limit" {
   site = corner_with(`"slack`, `"max_path_meters": 99, "slack`)
   draft = placed(site, [spare_vocals, far_speakers, subwoofer])
   expect draft.source(far_speakers) is none and draft.source(subwoofer) == corner_box
+}
+
+test "a measured short cut to a box counts toward the limit on the path" {
+  // By the streets it's 85 m from the truck to the far speakers, and 75 m through the box.
+  var site = corner_with(`"slack`, `"max_path_meters": 75, "slack`)
+  site.units[corner_box].at = Position { x: 3000, y: 3000 }
+  site.units[far_speakers].at = Position { x: 5500, y: 3000 }
+  site.limits.slack = 0
+  site.measured[(truck, corner_box)] = MeasuredWay { between: (truck, corner_box), length: 4500 }
+  draft = placed(site, [spare_vocals, far_speakers])
+  expect draft.path_length(far_speakers) == 7500
 }

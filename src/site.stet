@@ -168,6 +168,16 @@ pub fn Site.needed_length(self, from: Size, to: Size) -> Int {
   @way_length(from, to) + @limits.slack
 }
 
+// Returns a length that no string of runs between two units can be shorter than. A measured way may
+// cut a corner, but is never shorter than a straight line.
+pub fn Site.least_length(self, from: Size, to: Size) -> Int {
+  require from < @units.size and to < @units.size
+
+  along = (@units[from].at.x - @units[to].at.x).abs()
+  across = (@units[from].at.y - @units[to].at.y).abs()
+  (if @measured.is_empty() { along + across } else { max(along, across) }) + @limits.slack
+}
+
 pub fn amps_text(centiamps: Int) -> Text {
   "{decimal.text(centiamps, 2).without_trailing_zeros()} A"
 }
