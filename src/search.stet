@@ -28,14 +28,16 @@ fn sample_where(site: Site, edit rng: Rng, count: Size, wanted: fn(Size) -> Bool
 }
 
 fn nearest_plugged(site: Site, draft: Draft, center: Size, count: Size) -> List<Size> {
-  var units = List<Size>()
+  var nearest = List<(Int, Size)>()
   for unit in 0..site.units.size {
-    if draft.source(unit) is not none { units.push(unit) }
+    if draft.source(unit) is none { continue }
+    entry = (site.needed_length(center, unit), unit)
+    if nearest.size == count and not (nearest.last() is some(last) and entry < last) { continue }
+    nearest.insert(nearest.partition_point(other => other < entry), entry)
+    nearest.truncate(count)
   }
 
-  units.sort_by_int(unit => site.needed_length(center, unit))
-  units.truncate(count)
-  units
+  nearest.map(((_, unit)) => unit)
 }
 
 // Chooses units that are likely to be in each other's way.
