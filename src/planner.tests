@@ -73,13 +73,35 @@ test "of two units that are as near, the first is named, though only the other's
   ])
 }
 
-test "a box that no cable reaches" {
-  _ = make_plan(corner_with("[45, 0]", "[49, 0]")) catch e {
+// The corner box comes after the four pieces that needed it, whose reasons don't mention it.
+fn corner_box_line(before: Str, after: Str) -> Text {
+  _ = make_plan(corner_with(before, after)) catch e {
     :not_found(reasons) = e else panic("it takes a search to see this")
-    expect reasons.size == 5 and reasons[4] == "Corner box isn't connected."
+    expect reasons.size == 5
     expect reasons[..4].all(
       reason => reason.ends_with("no outlet of its kind is free and has power.")
     )
+    return reasons[4]
+  }
+
+  "there's a plan"
+}
+
+test corner_box_line {
+  "[45, 0]", "[49, 0]"                                         => "Corner box isn't connected: the nearest outlet with room is on Truck, and the cables left make no suitable run of 51 m from CEE32 to CEE32."
+  `32, "count": 2`, `32, "count": 1`                           => "Corner box isn't connected: the nearest outlet with room is on Truck, and the cables left make no suitable run of 47 m from CEE32 to CEE32."
+  `"slack`, `"max_cables_per_run": 1, "slack`                  => "Corner box isn't connected: the nearest outlet with room is on Truck, and the cables left make no suitable run of 47 m from CEE32 to CEE32."
+  `"slack`, `"max_path_meters": 46, "slack`                    => "Corner box isn't connected: each outlet with room would put it over 46 m of cable from its generator."
+  `"slack`, `"max_path_meters": 50, "slack`                    => "Corner box isn't connected: it would put what's left out over 50 m of cable from its generator."
+  `"slack`, `"max_path_meters": 54, "slack`                    => "Corner box isn't connected."
+  `"CEE32", "amps": 32 }`, `"CEE32", "amps": 32, "count": 0 }` => "Corner box isn't connected: no outlet of its kind is free and has power."
+}
+
+test "a three-phase box has no outlet on a generator with only single-phase ones" {
+  _ = make_plan(corner_with(`"CEE32", "amps": 32 }`, `"NBR20", "amps": 20, "phase": 1 }`)) catch e {
+    :not_found(reasons) = e else panic("it takes a search to see this")
+    expect reasons.last()
+      == "Corner box isn't connected: no outlet of its kind is free and has power."
     return
   }
 
