@@ -33,7 +33,7 @@ fn small_unit(edit rng: Rng, kind: Kind, inlet: Connector?, phases: Int) -> Unit
   Unit { name: "unit", at, kind, inlet, banks }
 }
 
-fn small_site(seed: Int) -> Site {
+pub fn small_site(seed: Int) -> Site {
   var rng = random.new(seed), units = List<Unit>(), stock = List<Stock>()
   for phases in [3, rng.between(1, 3)] {
     units.push(small_unit(edit rng, :generator(rating(edit rng), phases), none, phases))
