@@ -34,12 +34,15 @@ The owner has decided these:
 13. A site with no limit on the drop gets the same wiring and exit code, as fast, whether or not it has `volts` and `mm2`.
 14. In a printed plan, tied equipment gets its power from the generator that the crew named, directly or through boxes.
 15. Nothing that's done for ties changes the output, the exit code or the speed for a site that has none.
+16. Each reason about a box is true of the best attempt.
 
 ## Other rules that a user would notice
 - The same file and effort always give the same plan. A small change to the file may give a very different one.
 - A plan is all or nothing: if any equipment can't be powered, only the reasons are printed. "No plan was found" doesn't mean that there's none.
 - Each measured pair that's cut short gets one warning, in the order of `measured`, after any about vocals. It names the pair in the order of `between`, and the unmeasured runs in the laying list's order and direction.
 - When the cables left make no suitable run, the reason ends with the outlet's connector and the equipment's. Of the nearest unit's outlets with room, it takes one with the equipment's own connector, or else the first that was entered.
+- Whether a box could be connected is judged in the best attempt, with no load, by one run from an outlet that has power there. So a strip that could only hang from another unconnected box gets a reason too. If the cables left have too many combinations to rule a run out, the box counts as one that could be connected.
+- What's left out is over the limit on the path, through a box, if it is from every outlet that the cables left could join the box to. That adds the cable laid up to the outlet, the length that the box needs, and the length from the box straight to each piece.
 - If the plan that would be made with no limit on the drop keeps the limits, that's the plan.
 - The best attempt is the one that leaves out the least equipment, then is least over the limit on the phase gap, and then is the fewest volts over the limits on the drop, in all. Equipment that's over its limit there is listed after any other reasons, in the order that it would be laid.
 - With `volts`, a cable needs `mm2` even if its count is 0. The refusal names the first that has none.

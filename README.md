@@ -40,6 +40,17 @@ If a plan links a measured pair through other units in less than was measured, i
 
 Measure those runs, enter them and plan again. The sum is of the runs' ways, without slack, whatever the cables' lengths. There's no warning if all of those runs were measured. **A detour that the plan doesn't contradict in this way goes unnoticed,** as when the two units are on different generators.
 
+## When a box isn't connected
+If equipment is left out, each box that isn't connected in the best attempt is listed after it. One that can't be connected gets the reason that untied equipment with its place, its inlet and no load would:
+
+    Corner box isn't connected: the nearest outlet with room is on Truck, and the cables left make no suitable run of 47 m from CEE32 to CEE32.
+
+If it could be connected, but by the needed lengths all that's left out would then be over `max_path_meters`, it says so:
+
+    Corner box isn't connected: it would put what's left out over 50 m of cable from its generator.
+
+Any other box is just said not to be connected.
+
 ## Tying equipment to a generator
 If you've decided where a piece of equipment gets its power, name that generator:
 
@@ -115,7 +126,7 @@ The check also relies on a rule that's checked whenever a generator or a box is 
 **Only tested.**
 - The rest of reading the file: that every entry and limit in it reaches the site, the JSON, the names and connectors, the vocal roles, which generator a tie names, and the other numbers. Also that a good file is accepted, and that an outlet which needs a `phase` is refused without one.
 - Turning the plan into text. That includes putting each number in its row and column, the laying list's labels and needed lengths, the totals in the first line, the warnings about vocals, the wording of those about detours, and the unused units.
-- The wording of the reasons for having no plan, the cable that a reason asks for, the outlets that it speaks of, the equipment that's blamed for its drop, and that the search finds a good plan.
+- The wording of the reasons for having no plan, the cable that a reason asks for, the outlets that it speaks of, why a box isn't connected, the equipment that's blamed for its drop, and that the search finds a good plan.
 - That `volts` and `mm2` don't change the wiring of a site with no limit on the drop.
 
 The scripts in test/ need python3, and share no code with the program:

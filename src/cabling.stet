@@ -7,6 +7,9 @@ import ./site { Connector, Site, Stock }
 // A large stock has too many combinations to try, so the best of the first ones is taken.
 const max_steps = 500
 
+// Telling the crew that there's no chain takes trying them all, which is worth more steps.
+const max_steps_to_rule_out = 10_000
+
 pub data Request {
   from: Connector,
   to: Connector,
@@ -381,4 +384,14 @@ pub fn find(site: Site, left: [Int], request: Request) -> Chain? {
   var chain = try take search.best
   chain.put_in_order(site)
   chain
+}
+
+// Whether it's certain that there's no chain. That `find` has none doesn't show it.
+pub fn is_ruled_out(site: Site, left: [Int], request: Request) -> Bool {
+  require request.wanted_resistance is none
+
+  if find(site, left, request) is not none { return false }
+  var search = Search(site, left, request) else return true
+  search.run(max_steps_to_rule_out)
+  search.best is none and search.steps_left > 0
 }

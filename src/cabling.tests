@@ -105,6 +105,15 @@ test "short extensions aren't tried once there's no room for the adapter" {
   expect chosen(site_of(offers), Request { ..request(55, to: 1), max_length: 5500 }) == [0, 1]
 }
 
+test "a run that takes more cables than are ever joined isn't ruled out" {
+  var site = site_of([extension(1)])
+  site.stock[0].length = 1
+  expect find(site, [100_000], request(6)) is none
+  expect not is_ruled_out(site, [100_000], request(6))
+  expect not is_ruled_out(site, [100_000], request(1000))
+  expect is_ruled_out(site, [599], request(6))
+}
+
 fn within(meters: Int, milliohms: Int, to: Size = 0) -> Request {
   Request { ..request(meters, to), wanted_resistance: milliohms }
 }
@@ -284,6 +293,7 @@ test "a small stock with adapters both ways gives its cheapest run, in an order 
     cables = chosen(site, wanted)
     expect (seed, cables.map(places => cost_of(offers, places)))
       == (seed, cheapest(offers, wanted, most))
+    expect is_ruled_out(site, offers.map(offer => Int(offer.count)), wanted) == (cables is none)
     places = cables else continue
     expect [0] + places.map(place => Int(offers[place].socket))
       == places.map(place => Int(offers[place].plug)) + [wanted.to.id]

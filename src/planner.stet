@@ -1,4 +1,5 @@
 // Makes a plan for a site, or tells the crew what's in the way.
+import ./cabling { Request }
 import ./draft { Draft }
 import ./obstacles
 import ./plan { Plan }
@@ -18,14 +19,14 @@ fn missing_run(site: Site, draft: Draft, source: Size, unit: Size) -> Text {
     if draft.access(site, unit, source, place) is :open(_) { with_room.push(bank.connector) }
   }
 
-  inlet = site.units[unit].inlet else panic("equipment has an inlet")
+  inlet = site.units[unit].inlet else panic("only a generator has no inlet")
   outlet = if with_room.has(inlet) { inlet } else { with_room[0] }
   needed = meters_text(site.needed_length(source, unit))
   "{needed} from {site.connector_names[outlet.id]} to {site.connector_names[inlet.id]}"
 }
 
-// Describes the obstacle at the outlets that came closest to taking the equipment. If it's tied,
-// those that other generators feed don't count.
+// Describes the obstacle at the outlets that came closest to taking a unit. If it's tied, those
+// that other generators feed don't count.
 fn why_left_out(site: Site, draft: Draft, unit: Size) -> Text {
   var with_room = List<Size>(), is_overload = false, is_vocals = false
   for source, supplier in site.units {
@@ -63,6 +64,40 @@ fn why_left_out(site: Site, draft: Draft, unit: Size) -> Text {
   "no outlet of its kind is free and has power"
 }
 
+// Returns the least cable from a generator that an idle box would need, at any outlet that the
+// cables left might join it to.
+fn least_path_to(site: Site, draft: Draft, box: Size) -> Int? {
+  var paths = List<Int>()
+  for source, supplier in site.units {
+    if not draft.is_live(site, source) { continue }
+    for bank, outlets in supplier.banks {
+      if draft.access(site, box, source, bank) is not :open(_) { continue }
+      request = Request {
+        from: outlets.connector,
+        to: site.units[box].inlet else panic("a box has an inlet"),
+        min_length: site.needed_length(source, box),
+        max_length: (site.limits.max_path else Int.max_value()) - draft.path_length(source),
+        load: 0,
+      }
+
+      if not cabling.is_ruled_out(site, draft.cables_left, request) {
+        paths.push(draft.path_length(source) + request.min_length)
+      }
+    }
+  }
+
+  paths.min()
+}
+
+// Returns none if an idle box could be connected, and the limit on the path doesn't make it
+// useless.
+fn why_not_connected(site: Site, draft: Draft, box: Size) -> Text? {
+  path = least_path_to(site, draft, box) else return why_left_out(site, draft, box)
+  most = try site.limits.max_path
+  if draft.unpowered(site).any(unit => path + site.needed_length(box, unit) <= most) { return none }
+  "it would put what's left out over {meters_text(most)} of cable from its generator"
+}
+
 fn shortcomings(site: Site, draft: Draft) -> List<Text> {
   var reasons = draft.unpowered(site).map(unit => {
     "{site.name_with_tie(site.units[unit])} is left out: {why_left_out(site, draft, unit)}."
@@ -71,7 +106,8 @@ fn shortcomings(site: Site, draft: Draft) -> List<Text> {
   is_incomplete = not reasons.is_empty()
   for place, unit in site.units {
     if is_incomplete and unit.kind is :box(_) and not draft.is_live(site, place) {
-      reasons.push("{unit.name} isn't connected.")
+      why = why_not_connected(site, draft, place).map(reason => ": {reason}") else ""
+      reasons.push("{unit.name} isn't connected{why}.")
     }
 
     if unit.kind is :generator(_, _)
