@@ -433,8 +433,8 @@ test "a tie that can't be kept exits with 1, and the reason names the generator"
       .replace(`3, "generator": "Inverter"`, `8.01, "generator": "inverter"`)
     expect run_command("-", input: subwoofer) == CommandResult {
       exit_code: 1,
-      stderr: headline
-        + "  Subwoofer (tied to Inverter) is left out: its 8.01 A would overload each outlet that it could use, or something upstream.\n",
+      stderr: "powerplan: no plan is possible.\n"
+        + "  Over all phases, the equipment tied to Inverter draws 8.01 A, and Inverter may give 8 A.\n",
     }
   })
 }

@@ -187,21 +187,25 @@ fn why_cavaquinho_is_left_out(before: Str, after: Str) -> Text {
 
 test why_cavaquinho_is_left_out {
   `"slack`, `"max_path_meters": 30, "slack` => "each outlet with room would put it over 30 m of cable from its generator."
-  `"amps": 3,`, `"amps": 8.01,`             => "its 8.01 A would overload each outlet that it could use, or something upstream."
+  `"amps": 10`, `"amps": 3`                 => "its 3 A would overload each outlet that it could use, or something upstream."
   `"amps": 3,`, `"amps": 8,`                => "it isn't"
   `"amps": 10`, `"amps": 10, "count": 0`    => "no outlet of its kind is free and has power."
 }
 
 test "ties can't put both vocal systems on one generator" {
-  _ = make_plan(tied_corner([("Lead vocals", "Truck"), ("Spare vocals", "Truck")])) catch e {
-    :not_found([reason]) = e else panic("only one system is left out")
-    expect reason.ends_with(
-      " vocals (tied to Truck) is left out: each free outlet depends on a generator of the other vocal system."
-    )
-    return
-  }
+  expect make_plan(tied_corner([
+    ("Lead vocals", "Truck"),
+    ("Spare vocals", "truck"),
+  ])) fails :impossible([
+    "Lead vocals and Spare vocals are both tied to Truck, but the main and backup vocals need different generators.",
+  ])
+}
 
-  expect false
+test "ties can't ask more of a generator than it may give" {
+  ties = ["Lead vocals", "Subwoofer", "Far speakers"].map(name => (name, "Portable"))
+  expect make_plan(tied_corner(ties)) fails :impossible([
+    "Over all phases, the equipment tied to Portable draws 25 A, and Portable may give 16 A.",
+  ])
 }
 
 const two_towers_json: Str = embed "../test/sites/two_towers.json"

@@ -37,8 +37,8 @@ check(crossed_street(0, generator_count=4, box_count=7, amplifier_count=40, reac
 
 # One tie that can't be kept doesn't get the rest of the street blamed.
 hopeless = crossed_street(0, generator_count=3, box_count=9, amplifier_count=40, spare=0.3)
-hopeless["generators"].append({"name": "Inverter", "at": [0, 0], "phase_amps": 1, "phases": 1,
-                               "outlets": [{"connector": "NBR20", "amps": 10}]})
+hopeless["generators"].append({"name": "Inverter", "at": [0, 0], "phase_amps": 10, "phases": 1,
+                               "outlets": [{"connector": "NBR20", "amps": 1}]})
 hopeless["equipment"][3]["generator"] = "Inverter"
 refusal = run_on(hopeless)
 assert (refusal.returncode, refusal.stdout) == (1, ""), refusal
