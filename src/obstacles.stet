@@ -1,8 +1,8 @@
 // What rules out every wiring, as far as that can be seen without a search. The crew gives up when
 // it's told of one of these, so each is proved to leave no safe wiring.
-import ./phases { demand_of }
+import ./phases { demand_of, tied_demand_of }
 import ./safety { is_safe, is_within }
-import ./site { Site, Unit, amps_text }
+import ./site { Role, Site, Unit, amps_text }
 import ./wiring { Run }
 
 part proofs/obstacles
@@ -88,10 +88,11 @@ pub fn find(site: Site) -> List<Text> {
   reasons
 }
 
-spec fn has_no_obstacle(site: Site) -> Bool {
+pub spec fn has_no_obstacle(site: Site) -> Bool {
   has_enough_generators(site)
     and has_enough_supply(site)
-    and every unit in site.units { can_be_fed(site, unit) }
+    and (every unit in site.units { can_be_fed(site, unit) })
+    and every place in 0..site.units.size { can_keep_its_ties(site, place) }
 }
 
 spec fn has_enough_generators(site: Site) -> Bool {
@@ -128,5 +129,22 @@ spec fn has_cable_for(site: Site, unit: Unit) -> Bool {
   :equipment(draw, _) = unit.kind else return true
   any stock in site.stock {
     stock.count > 0 and unit.inlet == stock.socket and is_within(site, draw, stock.rating)
+  }
+}
+
+// A generator isn't tied to both vocal systems, or to more than it may give.
+spec fn can_keep_its_ties(site: Site, generator: Int) -> Bool {
+  unit = site.units.get(generator) else return true
+  if unit.kind is not :generator(_, _) { return true }
+  not (has_tie(site, generator, :main_vocals) and has_tie(site, generator, :backup_vocals))
+    and site.units.sum(each => tied_demand_of(each, generator)) <= supply_of(site, unit)
+}
+
+spec fn has_tie(site: Site, generator: Int, role: Role) -> Bool {
+  any unit in site.units {
+    unit.tied_to is some(own)
+      and own == generator
+      and unit.kind is :equipment(_, its)
+      and its == role
   }
 }

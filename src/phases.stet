@@ -73,6 +73,11 @@ pub spec fn demand_of(unit: Unit) -> Int {
   if unit.inlet is some(inlet) and inlet.is_three_phase { draw * 3 } else { draw }
 }
 
+// What a unit draws if it's tied to this generator.
+pub spec fn tied_demand_of(unit: Unit, generator: Int) -> Int {
+  if unit.tied_to is some(own) and own == generator { demand_of(unit) } else { 0 }
+}
+
 // What a generator gives, over all of its phases.
 pub spec fn output_of(site: Site, runs: [Run], generator: Int) -> Int {
   generator_load_of(site, runs, generator, 0)

@@ -140,6 +140,9 @@ pub fn make_plan(site: Site, effort: Effort = 1) -> Plan {
     every runs: List<Run> { not safety.is_safe(site, runs) }
   }
 
+  // The crew isn't told to search longer if one of these is in the way.
+  claim if not obstacles.has_no_obstacle(site) { fails NoPlan.impossible(_) }
+
   certain = obstacles.find(site)
   if not certain.is_empty() { fail NoPlan.impossible(certain) }
 

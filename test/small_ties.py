@@ -3,10 +3,32 @@
 import random
 from collections import Counter
 
+from audit import VOCALS, exact, trimmed
 from small_sites import compare, run_on, small_site
 
 
+def impossible_ties(site):
+    for generator in site["generators"]:
+        name = generator["name"]
+        tied = [unit for unit in site["equipment"] if unit.get("generator") == name]
+        main, backup = ([unit["name"] for unit in tied if unit["role"] == role] for role in VOCALS)
+        if main and backup:
+            yield (f"  {main[0]} and {backup[0]} are both tied to {name}, "
+                   "but the main and backup vocals need different generators.")
+        draw = sum(exact(unit["amps"]) * (3 if unit["inlet"] == "CEE32" else 1) for unit in tied)
+        supply = exact(trimmed(exact(generator["phase_amps"]) * site["limits"]["load_percent"] / 100)) * generator["phases"]
+        if draw > supply:
+            yield (f"  Over all phases, the equipment tied to {name} draws {trimmed(draw)} A, "
+                   f"and {name} may give {trimmed(supply)} A.")
+
+
 def check_reasons(site, stderr):
+    """The site had a plan before its last tie, so only ties can make one impossible."""
+    if reasons := list(impossible_ties(site)):
+        assert stderr.splitlines() == ["powerplan: no plan is possible."] + reasons, stderr
+        return
+
+    assert "no plan was found" in stderr, stderr
     for unit in site["equipment"]:
         tie = f" (tied to {unit['generator']})" if "generator" in unit else ""
         assert stderr.count(unit["name"]) == stderr.count(unit["name"] + tie), stderr
