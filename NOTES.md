@@ -46,8 +46,8 @@ The owner has decided these:
 - If the plan that would be made with no limit on the drop keeps the limits, that's the plan.
 - The best attempt is the one that leaves out the least equipment, then is least over the limit on the phase gap, and then is the fewest volts over the limits on the drop, in all. Equipment that's over its limit there is listed after any other reasons, in the order that it would be laid.
 - With `volts`, a cable needs `mm2` even if its count is 0. The refusal names the first that has none.
-- A tie excuses no other rule. If parts of both vocal systems are tied to one generator, there's no plan.
-- A reason names tied equipment as "Cavaquinho (tied to Inverter)", spelling the generator as its own entry does. The rest is worded as for other equipment, but the outlets in a reason for leaving it out are only those that its generator feeds in the best attempt.
+- Under "no plan is possible", the reasons about one generator's ties come last, by generator as entered, with the vocals first. That one names each system's first piece that's tied there, main first. The tied draw counts three-phase equipment three times, and may equal what the generator may give. Other ties that can't be kept, such as too much for one phase, still get "no plan was found".
+- Any other reason names tied equipment as "Cavaquinho (tied to Inverter)", spelling the generator as its own entry does. The rest is worded as for other equipment, but the outlets in a reason for leaving it out are only those that its generator feeds in the best attempt.
 - A blank `generator` is refused, like any other name that isn't a generator's.
 - A generator or a box may go unused.
 - A box stays where it was entered. Every run takes at least one cable, and the search joins at most 500 in one.

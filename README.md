@@ -58,7 +58,12 @@ If you've decided where a piece of equipment gets its power, name that generator
 
 That generator then feeds it, directly or through boxes, even if that takes more cable. Other equipment may share the generator and the boxes. The name's case and outer spaces don't matter, and a name that isn't a generator's exits with 2.
 
-A tie excuses no other rule, so there's no plan if parts of both vocal systems are tied to one generator. When there's no plan, each reason about tied equipment names its generator:
+A tie excuses no other rule. So no plan is possible if parts of both vocal systems are tied to one generator, or more than it may give, and that's said without a search:
+
+    Lead vocals and Spare vocals are both tied to Truck, but the main and backup vocals need different generators.
+    Over all phases, the equipment tied to Portable draws 25 A, and Portable may give 16 A.
+
+Any other reason about tied equipment names its generator too:
 
     Cavaquinho (tied to Inverter) is left out: no outlet of its kind is free and has power.
 
@@ -119,7 +124,7 @@ The check also relies on a rule that's checked whenever a generator or a box is 
 - The numbers for the voltage table are those of the wiring, rounded as above, with one row for each piece of equipment in the laying list's order. The limit is the lower one, and no drop is over it. No equipment is said to lose less than its own draw does in any one run on its way (src/voltage.stet, src/plan.stet).
 - Two units with a measured way get a warning exactly if the plan links them in less than was measured, and one of the linking runs wasn't measured. The warning's sum and its runs to measure are right, and so is the order. If two linked units get no warning, the cable between them is at least as long as was measured, or each run between them was measured. Units on different generators aren't linked, so they never get one (src/detours.stet).
 
-**Proved of a refusal.** When the planner decides that no plan is possible, no wiring at all keeps the rules above (src/obstacles.stet, src/planner.stet). Nothing is proved of "no plan was found".
+**Proved of a refusal.** When the planner decides that no plan is possible, no wiring at all keeps the rules above (src/obstacles.stet, src/planner.stet). It always decides that if one generator has parts of both vocal systems tied to it, or more than it may give over all its phases. Nothing else is proved of ties that can't be kept, or of the reasons under "no plan was found".
 
 **Proved of the reader.** When one generator or box is read from the decoded JSON, its outlets get the ratings, the counts and any phases that were entered, or else the file is refused. The site that's read never has a voltage without a section for every cable, or a limit on the drop without a voltage (src/site_file.stet).
 
@@ -139,4 +144,4 @@ The scripts in test/ need python3, and share no code with the program:
 - missing_cables.py tries 300 small files. Where a refusal asks for just one run, it adds that cable, and requires a plan.
 - small_sites.py gives the program 200 small files, and tries every wiring of each. The program has to print a plan exactly when there is one, and it has to be the cheapest and pass the audit. src/exhaustive.tests compares the planner with 150 more, judged by the proved check.
 - small_drops.py takes 80 more, and requires the same wiring with `volts` as without. For those that have a plan, it lowers a limit on the drop until there's none, and makes that comparison with every wiring at each step.
-- small_ties.py takes 120. For those that have a plan, it ties one piece of equipment after another to any generator, and makes that comparison at each step.
+- small_ties.py takes 120. For those that have a plan, it ties one piece of equipment after another to any generator, and makes that comparison at each step. It works out the reasons about impossible ties for itself.

@@ -33,6 +33,50 @@ fn equipment_obstacle(site: Site, unit: Unit) -> Text? {
   "{name}: no cable that ends in {site.connector_names[inlet.id]} may carry its {amps_text(draw)}."
 }
 
+// Returns what a unit draws, over all of its phases.
+fn total_draw(unit: Unit) -> Int {
+  claim result == demand_of(unit)
+
+  :equipment(draw, _) = unit.kind else return 0
+  if unit.inlet?.is_three_phase == true { draw * 3 } else { draw }
+}
+
+fn first_tied(site: Site, generator: Size, role: Role) -> Size? {
+  claim (result is not none) == has_tie(site, generator, role)
+
+  site.units.find_where(unit => unit.tied_to == generator and unit.has_role(role))
+}
+
+fn tie_obstacles(site: Site, generator: Size) -> List<Text> {
+  require generator < site.units.size
+  claim result.is_empty() == can_keep_its_ties(site, generator)
+
+  :generator(rating, lines) = site.units[generator].kind else return []
+  name = site.units[generator].name
+  var reasons = List<Text>(), demand = 0
+  if first_tied(site, generator, :main_vocals) is some(main)
+      and first_tied(site, generator, :backup_vocals) is some(backup) {
+    reasons.push(
+      "{site.units[main].name} and {site.units[backup].name} are both tied to {name}, but the main and backup vocals need different generators."
+    )
+  }
+
+  for at, unit in site.units {
+    invariant demand == site.units[..at].sum(each => tied_demand_of(each, generator))
+
+    if unit.tied_to == generator { demand += total_draw(unit) }
+  }
+
+  supply = site.limits.allowed(rating) * lines
+  if demand > supply {
+    reasons.push(
+      "Over all phases, the equipment tied to {name} draws {amps_text(demand)}, and {name} may give {amps_text(supply)}."
+    )
+  }
+
+  reasons
+}
+
 pub fn find(site: Site) -> List<Text> {
   claim if not result.is_empty() {
     every runs: List<Run> { not is_safe(site, runs) }
@@ -52,17 +96,10 @@ pub fn find(site: Site) -> List<Text> {
     invariant supply == site.units[..at].sum(each => supply_of(site, each))
     invariant demand == site.units[..at].sum(each => demand_of(each))
 
-    match unit.kind {
-      :generator(rating, lines) => {
-        generators += 1
-        supply += site.limits.allowed(rating) * lines
-      }
-      :box(_) => {}
-      :equipment(draw, _) => demand += if unit.inlet?.is_three_phase == true {
-        draw * 3
-      } else {
-        draw
-      }
+    demand += total_draw(unit)
+    if unit.kind is :generator(rating, lines) {
+      generators += 1
+      supply += site.limits.allowed(rating) * lines
     }
   }
 
@@ -83,6 +120,14 @@ pub fn find(site: Site) -> List<Text> {
         and every earlier in site.units[..at] { can_be_fed(site, earlier) })
 
     if equipment_obstacle(site, unit) is some(reason) { reasons.push(reason) }
+  }
+
+  spec is_clear_but_for_ties = reasons.is_empty()
+  for place in 0..site.units.size {
+    invariant reasons.is_empty()
+      == (is_clear_but_for_ties and every earlier in 0..place { can_keep_its_ties(site, earlier) })
+
+    reasons += tie_obstacles(site, place)
   }
 
   reasons

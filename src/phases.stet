@@ -136,6 +136,76 @@ pub proof fn every_amp_is_counted(site: Site, runs: [Run]) {
   )
 }
 
+// A generator gives at least what the equipment that's tied to it draws.
+pub proof fn tied_demand_is_drawn(site: Site, runs: [Run], generator: Int) {
+  require is_safe(site, runs)
+  claim site.units.sum(unit => tied_demand_of(unit, generator)) <= output_of(site, runs, generator)
+
+  units = range_list(0, site.units.size)
+  places = range_list(0, runs.size)
+
+  // The left side is what the runs deliver to tied equipment, and each of those runs depends on it.
+  prove every unit in units {
+    tied_demand_at(site, unit, generator)
+      == places.sum(at => delivered_if_tied(site, runs, at, unit, generator))
+  } by {
+    tied_unit_has_one_run(site, runs, unit, generator)
+  }
+
+  prove every at in places {
+    tied_delivery(site, runs, at, generator)
+      == units.sum(unit => delivered_if_tied(site, runs, at, unit, generator))
+  } by {
+    only_term(
+      site.units.size,
+      runs[at].target,
+      unit => delivered_if_tied(site, runs, at, unit, generator),
+    )
+  }
+
+  sum_by_rows_or_columns(
+    units,
+    places,
+    (unit, at) => delivered_if_tied(site, runs, at, unit, generator),
+    unit => tied_demand_at(site, unit, generator),
+    at => tied_delivery(site, runs, at, generator),
+  )
+
+  prove every at in places {
+    tied_delivery(site, runs, at, generator) <= drawn_from(site, runs, at, generator)
+  }
+
+  prove places.sum(at => tied_delivery(site, runs, at, generator))
+    <= places.sum(at => drawn_from(site, runs, at, generator))
+  output_is_drawn(site, runs, generator, runs.size)
+}
+
+spec fn tied_demand_at(site: Site, unit: Int, generator: Int) -> Int {
+  if site.units.get(unit) is some(found) { tied_demand_of(found, generator) } else { 0 }
+}
+
+spec fn tied_delivery(site: Site, runs: [Run], at: Int, generator: Int) -> Int {
+  if runs.get(at) is some(run) { tied_demand_at(site, run.target, generator) } else { 0 }
+}
+
+spec fn delivered_if_tied(site: Site, runs: [Run], at: Int, unit: Int, generator: Int) -> Int {
+  if runs.get(at) is some(run) and run.target == unit {
+    tied_demand_at(site, unit, generator)
+  } else {
+    0
+  }
+}
+
+proof fn tied_unit_has_one_run(site: Site, runs: [Run], unit: Int, generator: Int) {
+  require is_safe(site, runs) and 0 <= unit < site.units.size
+  claim range_list(0, runs.size).sum(at => delivered_if_tied(site, runs, at, unit, generator))
+    == tied_demand_at(site, unit, generator)
+
+  if runs.find_where(run => run.target == unit) is some(only) {
+    only_term(runs.size, only, at => delivered_if_tied(site, runs, at, unit, generator))
+  }
+}
+
 spec fn demand_at(site: Site, unit: Int) -> Int {
   if site.units.get(unit) is some(found) { demand_of(found) } else { 0 }
 }
