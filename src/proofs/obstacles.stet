@@ -12,25 +12,8 @@ proof fn safe_wiring_has_no_obstacle(site: Site, runs: [Run]) {
   }
 
   prove every unit in 0..site.units.size { can_keep_its_ties(site, unit) } by {
-    tied_role_is_supplied(site, runs, unit, :main_vocals)
-    tied_role_is_supplied(site, runs, unit, :backup_vocals)
     phases.tied_demand_is_drawn(site, runs, unit)
     output_is_within_supply(site, runs, unit)
-  }
-}
-
-// The tied equipment's own run depends on the generator.
-proof fn tied_role_is_supplied(site: Site, runs: [Run], generator: Int, role: Role) {
-  require is_safe(site, runs)
-  claim if has_tie(site, generator, role) { safety.supplies(site, runs, generator, role) }
-
-  if site.units.find_where(
-    unit => unit.tied_to is some(own)
-      and own == generator
-      and unit.kind is :equipment(_, its)
-      and its == role
-  ) is some(tied) and runs.find_where(run => run.target == tied) is some(at) {
-    prove wiring.depends_on(runs, at, generator)
   }
 }
 
