@@ -93,7 +93,7 @@ A limit needs `volts`. If no wiring that was tried keeps the limits, it exits wi
 ## How it chooses
 Among safe plans, it looks for the lowest total of the cable's length, 5 m for each cable, and 25 m for each amp between a generator's busiest and idlest phases. If it finds none, it searches again for one that saves cables, and then improves that by the same measure. Load isn't balanced between generators.
 
-While some equipment is left out, the search now and then holds each run to a share of each kind of cable, so that one run doesn't take all the long ones.
+If some equipment stays left out, the search now and then holds each run to a share of each kind of cable, so that one run doesn't take all the long ones.
 
 Tied equipment is only tried on outlets that its generator feeds, or in boxes that then go to that generator. Now and then the search empties a few neighboring boxes, so that the generators can trade them. A street takes about as long with ties as without. With no spare cable, it missed the plan of about 1 in 100 made-up streets with ties.
 

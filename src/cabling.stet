@@ -334,6 +334,7 @@ fn usable_kinds(site: Site, left: [Int], request: Request) -> List<Usable> {
 
 // Returns none if it takes no search to see that there's no chain.
 fn Search.new(site: Site, left: [Int], request: Request) -> Search? {
+  if request.min_length > request.max_length { return none }
   var kinds = usable_kinds(site, left, request)
   connector_count = site.connector_names.size
   needed = adapters_needed(kinds, connector_count, request.to.id)

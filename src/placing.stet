@@ -10,7 +10,14 @@ pub type Rationing = off | at_random | shared_by(runs: Int)
 
 // `noise` is the most that's added at random to an outlet's cost. Above 0, it also lets a unit
 // pass over some kinds of cable, which leaves them for another that has no choice.
-pub type Placer { pub rng: Rng, pub noise: Int = 0, pub rationing: Rationing = :off }
+pub type Placer {
+  pub rng: Rng,
+  pub noise: Int = 0,
+  pub rationing: Rationing = :off,
+  // Some equipment is left out round after round, so hopeless strings of boxes aren't begun. Doing
+  // that always would draw other random numbers, and change the plans of ordinary streets.
+  pub is_stuck: Bool = false,
+}
 
 // `extra` is all of the cost but the cables', and `distance` is the least that they can add up to.
 data Candidate { source: Size, bank: Size, extra: Int, distance: Int }
@@ -60,16 +67,11 @@ fn Placer.plug_directly(
   surcharge: fn(Size) -> Int?,
 ) -> Bool {
   margins = draft.margins(site)
-  allowance = path_allowance(site, draft, unit)
   var candidates = List<Candidate>()
   for source, supplier in site.units {
     if supplier.banks.is_empty() { continue }
     charge = surcharge(source) else continue
     distance = site.needed_length(source, unit)
-    if site.limits.max_path is not none and draft.path_length(source) + distance > allowance {
-      continue
-    }
-
     for bank in 0..supplier.banks.size {
       :open(balance) = draft.access(site, unit, source, bank) else continue
       drop = if margins is some(known) {
@@ -87,10 +89,10 @@ fn Placer.plug_directly(
     }
   }
 
-  if candidates.is_empty() { return false }
   candidates.sort_by_int(candidate => candidate.extra + candidate.distance)
   left = @rations(site, draft)
   inlet = site.units[unit].inlet else panic("a generator is never plugged in")
+  allowance = path_allowance(site, draft, unit)
   load = draft.load(unit)
   is_box = site.units[unit].kind is :box(_)
 
@@ -171,9 +173,12 @@ fn Placer.plug_through_boxes(edit self, site: Site, edit draft: Draft, unit: Siz
     if not supplier.banks.is_empty() and draft.is_live(site, source) { live.push(source) }
   }
 
-  keep_within_reach(site, draft, unit, edit live)
-  live.retain(source => draft.has_room(site, unit, source))
-  if live.is_empty() { return false }
+  if @is_stuck {
+    keep_within_reach(site, draft, unit, edit live)
+    live.retain(source => draft.has_room(site, unit, source))
+  } else if draft.tied_to(unit) is some(generator) {
+    live.retain(source => draft.root(source) == generator)
+  }
 
   // The way on to the nearest power counts too, which draws a string of boxes toward it.
   var surcharges = List<Int?>.filled(site.units.size, none)
@@ -188,7 +193,7 @@ fn Placer.plug_through_boxes(edit self, site: Site, edit draft: Draft, unit: Siz
     string.push(top)
     top = draft.root(top)
     surcharges[top] = none
-    keep_within_reach(site, draft, top, edit live)
+    if @is_stuck { keep_within_reach(site, draft, top, edit live) }
     if live.is_empty() { break }
     if @plug_directly(site, edit draft, top, source => if live.has(source) { 0 } else { none }) {
       return true

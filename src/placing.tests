@@ -6,8 +6,8 @@ import ./samples {
 }
 
 // Plugs the units in, in this order.
-fn placed(site: Site, units: List<Size>) -> Draft {
-  var draft = Draft(site), placer = Placer { rng: random.new(1) }
+fn placed(site: Site, units: List<Size>, is_stuck: Bool = false) -> Draft {
+  var draft = Draft(site), placer = Placer { rng: random.new(1), is_stuck }
   placer.plug_all(site, edit draft, units.reversed())
   draft
 }
@@ -48,6 +48,6 @@ test "a measured short cut to a box counts toward the limit on the path" {
   site.units[far_speakers].at = Position { x: 5500, y: 3000 }
   site.limits.slack = 0
   site.measured[(truck, corner_box)] = MeasuredWay { between: (truck, corner_box), length: 4500 }
-  draft = placed(site, [spare_vocals, far_speakers])
+  draft = placed(site, [spare_vocals, far_speakers], is_stuck: each(false, true))
   expect draft.path_length(far_speakers) == 7500
 }

@@ -15,6 +15,9 @@ const search_count = 4
 // better layout. The tolerance falls to nothing by the last round.
 const first_tolerance = 10_000
 
+// A search is stuck if it has gone this many rounds and never powered all of the equipment.
+const patience = 300
+
 const noise_levels = [0, 500, 3000, 10_000, 100_000]
 
 // Returns up to `count` units, chosen at random among those that pass the test.
@@ -80,7 +83,7 @@ fn choose_to_trade(site: Site, draft: Draft, center: Size, edit rng: Rng) -> Lis
   units
 }
 
-// Chooses for a round in which some equipment is left out, perhaps for want of another's cables.
+// Chooses for a search that's stuck, perhaps because one run has the cables that another needs.
 fn choose_rationing(site: Site, edit rng: Rng) -> Rationing {
   match rng.below(10) {
     0 => :at_random
@@ -92,7 +95,7 @@ fn choose_rationing(site: Site, edit rng: Rng) -> Rationing {
 // `suspect` is a unit whose run is to be laid again.
 fn rework(site: Site, edit draft: Draft, edit placer: Placer, suspect: Size? = none) {
   var waiting = placer.rng.sample(draft.unpowered(site), 4)
-  placer.rationing = if waiting.is_empty() { :off } else { choose_rationing(site, edit placer.rng) }
+  placer.rationing = if placer.is_stuck { choose_rationing(site, edit placer.rng) } else { :off }
   center = if suspect is some(unit) {
     draft.unplug(unit)
     waiting.push_unique(unit)
@@ -146,6 +149,7 @@ fn search(site: Site, start: Draft, rounds: Int, seed: Int) -> Draft {
   var weights = List.filled(site.units.size, 1)
   var best = current, best_score = current.score(site), current_cost = best_score.cost
   for round in 0..rounds {
+    placer.is_stuck = round >= patience and best_score.unpowered > 0
     var trial = copy current
     rework(site, edit trial, edit placer)
     score = trial.score(site)
@@ -212,6 +216,7 @@ fn search_within_drop(site: Site, start: Draft, rounds: Int, seed: Int) -> Draft
   var current = start, current_score = start.score(site), excess = start.excess_losses(site)
   var best = start, best_score = current_score
   for round in 0..rounds {
+    placer.is_stuck = round >= patience and best_score.unpowered > 0
     var trial = copy current
     trial.prices.excess_drop = prices.excess_drops[placer.rng.below(prices.excess_drops.size)]
     suspect = if placer.rng.chance(0.5) {

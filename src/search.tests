@@ -9,6 +9,11 @@ test "the example needs every cable, and gets its best plan" {
   expect draft.score(site).cost == 22_000
 }
 
+test "of the example's equally good plans, it gets the one that the README begins" {
+  site = corner()
+  expect best_draft(site).runs(site) == samples.corner_runs()
+}
+
 test "the same site gets the same plan" { expect best_draft(corner()) == best_draft(corner()) }
 
 test "a site with no cables leaves everything out" {
