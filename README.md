@@ -99,7 +99,21 @@ Tied equipment is only tried on outlets that its generator feeds, or in boxes th
 
 That search takes no notice of the drop. If its plan is over a limit on the drop, another search goes on from there, and changes cables, outlets, phases and generators. Among the plans that keep the limits, it uses the same measure.
 
-The search doesn't try everything, so it can miss the best plan, or any plan. That's likeliest with no spare cable, or where `max_path_meters` leaves a run's cables to add up to an exact length. It solved all of 200 made-up streets with three or four generators, many power strips and nothing at all to spare. `--effort N` searches N times as long. On four cores, 40 amplifiers take under a second, 200 about 5 seconds, and 540 about half a minute. It takes three or four times as long if the first search finds no plan. Meeting a limit on the drop takes about 5 seconds for 40 amplifiers, and over a minute for 200. If the limit can barely be kept, or not at all, 40 take 10 to 30 seconds, and a higher effort may find a plan, or a cheaper one.
+The search doesn't try everything, so it can miss the best plan, or any plan. That's likeliest with no spare cable, or where `max_path_meters` leaves a run's cables to add up to an exact length. It solved all of 200 made-up streets with three or four generators, many power strips and nothing at all to spare. `--effort N` searches N times as long.
+
+These times are for the optimized program that `stet build` writes, with Stet 20270105, on four cores of a shared Xeon. They vary by half with its load. `stet run` and `--dev` builds are many times slower.
+
+| Street | A plan | No plan was found |
+|-|-|-|
+| 40 amplifiers | half a second | 1.5 s |
+| 40, with adapters both ways and 20 power strips | 1.5 s | 4 to 6 s, or up to 20 if it's far short of cable |
+| 200 | 7 to 10 s | 26 s |
+| 540 | a minute | |
+| 40, with a limit on the drop | 2 to 4 s | 5 s |
+| 40, with that and adapters both ways, tied or not | 4 to 6 s | 13 s |
+| 200, with a limit on the drop | a minute | |
+
+Many different lengths take longer: with 81 extensions entered one by one, adapters and a limit on the drop, a plan for 37 amplifiers took 14 s. If that limit can barely be kept, it takes about as long as finding no plan, and a higher effort may find a plan, or a cheaper one.
 
 ## What's proved, and what's tested
 The proofs about a plan start from the site as it was read, and stop before the text. Most of reading the file, and all of the printing, is only tested.
@@ -141,7 +155,8 @@ The scripts in test/ need python3, and share no code with the program:
 - planted_ties.py does the same for 10 streets whose generators' stretches overlap, with all, half and three of the equipment tied. All but one have no spare cable.
 - shared_cables.py does the same for 300 sites whose runs were laid with any mix of lengths, and not with the cheapest.
 - detours.py audits the warnings for 100 sites with ways measured between any two units.
+- long_waits.py, drawn_waits.py and drawn_refusals.py compare the processor time for 18 streets that have adapters both ways, limits on the drop or many power strips with that for ordinary ones.
 - missing_cables.py tries 300 small files. Where a refusal asks for just one run, it adds that cable, and requires a plan.
-- small_sites.py gives the program 200 small files, and tries every wiring of each. The program has to print a plan exactly when there is one, and it has to be the cheapest and pass the audit. src/exhaustive.tests compares the planner with 150 more, judged by the proved check.
+- small_sites.py gives the program 200 small files, and tries every wiring of each. The program has to print a plan exactly when there is one, and it has to be the cheapest and pass the audit. src/exhaustive.tests compares the planner with 150 more, judged by the proved check, and src/planner.tests checks each box's line in 2,000 attempts against trying every cable.
 - small_drops.py takes 80 more, and requires the same wiring with `volts` as without. For those that have a plan, it lowers a limit on the drop until there's none, and makes that comparison with every wiring at each step.
 - small_ties.py takes 120. For those that have a plan, it ties one piece of equipment after another to any generator, and makes that comparison at each step. It works out the reasons about impossible ties for itself.
