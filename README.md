@@ -113,7 +113,7 @@ These times are for the optimized program that `stet build` writes, with Stet 20
 | 40, with that and adapters both ways, tied or not | 4 to 6 s | 13 s |
 | 200, with a limit on the drop | a minute | |
 
-Many different lengths take longer: with 81 extensions entered one by one, adapters and a limit on the drop, a plan for 37 amplifiers took 14 s. If that limit can barely be kept, it takes about as long as finding no plan, and a higher effort may find a plan, or a cheaper one.
+Many different lengths take longer: with 81 extensions entered one by one, adapters and a limit on the drop, a plan for 37 amplifiers took 14 s. A limit on the drop that can barely be kept takes about as long as finding no plan, and a higher effort may find a plan, or a cheaper one.
 
 ## What's proved, and what's tested
 The proofs about a plan start from the site as it was read, and stop before the text. Most of reading the file, and all of the printing, is only tested.
