@@ -507,3 +507,138 @@ test "two boxes share the long trunks" with scenarios {
     """
   expect_plan(two_trunks_json, expected)
 }
+
+const idle_reserve_json: Str = embed "../test/sites/idle_reserve.json"
+const exact_path_json: Str = embed "../test/sites/exact_path.json"
+const four_obstacles_json: Str = embed "../test/sites/four_obstacles.json"
+const uneven_phases_json: Str = embed "../test/sites/uneven_phases.json"
+const four_shortcomings_json: Str = embed "../test/sites/four_shortcomings.json"
+const heavy_subwoofer_json: Str = embed "../test/sites/heavy_subwoofer.json"
+const one_live_generator_json: Str = embed "../test/sites/one_live_generator.json"
+const short_way_json: Str = embed "../test/sites/short_way.json"
+
+test "a generator that isn't needed stays idle, and both systems are heard without it"
+    with scenarios {
+  expected = """
+    POWER PLAN: 5 runs, 5 cables, 70 m
+
+    CABLE LAYING LIST
+    From      Outlet       To            Needs  Cables, from the outlet on
+    Truck     1: NBR20 L1  Tower          22 m  Long #1 (25 m)
+    Truck     2: NBR20 L2  Strip          22 m  Long #2 (25 m)
+    Strip     1: NBR20     Lead vocals     4 m  Lead #1 (5 m)
+    Strip     2: NBR20     Mixer           9 m  Short #1 (10 m)
+    Portable  1: NBR20 L1  Spare vocals    5 m  Lead #2 (5 m)
+
+    Spare cables: none
+    Unused generators and boxes: Reserve
+
+    LOADS IN AMPS (a limit is 80% of the branch's lowest rating)
+    Branch             L1    L2  L3  Limit  Used  Phase gap
+    Truck            9.00  6.50   -  16.00   57%       2.50
+      Tower          9.00     -   -  16.00   57%
+      Strip             -  6.50   -   8.00   82%
+        Lead vocals     -  5.00   -   8.00   63%
+        Mixer           -  1.50   -   4.00   38%
+    Portable         4.00     -   -   8.00   50%
+      Spare vocals   4.00     -   -  16.00   25%
+    Reserve          0.00     -   -   8.00    0%
+
+    IF A GENERATOR STOPS
+    Truck: the singers are heard on the backup vocals.
+      Silent: Tower
+      Silent: Lead vocals
+      Silent: Mixer
+    Portable: the singers are heard on the main vocals.
+      Silent: Spare vocals
+    Reserve: the singers are heard on both vocal systems.
+      Nothing falls silent.
+
+    """
+  with_tool(() => {
+    expect run_command("- --effort 2", input: idle_reserve_json)
+      == CommandResult { exit_code: 0, stdout: expected }
+  })
+}
+
+test "an adapter's own length counts toward a run that just fits the path" with scenarios {
+  expected = """
+    POWER PLAN: 1 run, 3 cables, 36 m
+    WARNING: no equipment is marked as main vocals.
+    WARNING: no equipment is marked as backup vocals.
+
+    CABLE LAYING LIST
+    From   Outlet       To     Needs  Cables, from the outlet on
+    Truck  1: CEE16 L1  Tower   36 m  Blue #1 (25 m) + Adapter #1 (1 m) + Orange #1 (10 m)
+
+    Spare cables: 1 x Reel
+    Unused generators and boxes: none
+
+    LOADS IN AMPS (a limit is 80% of the branch's lowest rating)
+    Branch     L1  L2  L3  Limit  Used  Phase gap
+    Truck    7.00   -   -  16.00   44%
+      Tower  7.00   -   -  12.80   55%
+
+    IF A GENERATOR STOPS
+    Truck: the singers are NOT HEARD.
+      Silent: Tower
+
+    """
+  expect_plan(exact_path_json, expected)
+}
+
+const impossible = "no plan is possible."
+const not_found = "no plan was found, though a higher --effort may find one. In the best attempt:"
+
+fn expect_refusal(source: Str, headline: Str, reasons: [Str]) {
+  lines = reasons.map(reason => "  {reason}\n")
+  with_tool(() => {
+    expect run_command("-", input: source)
+      == CommandResult { exit_code: 1, stderr: "powerplan: {headline}\n{lines.join("")}" }
+  })
+}
+
+test "all that makes a plan impossible is listed" with scenarios {
+  expect_refusal(four_obstacles_json, impossible, [
+    "The main and backup vocals need two generators.",
+    "Over all phases, the equipment draws 24 A, and the generators may give 16 A.",
+    "Lead vocals: no single-phase outlet may carry its 17 A.",
+    "Cavaquinho: no cable that ends in PowerCON may carry its 3 A.",
+  ])
+}
+
+test "the phase gap may be all that's in the way" with scenarios {
+  expect_refusal(uneven_phases_json, not_found, [
+    "Truck has 4 A between its phases, and the limit is 3.99 A.",
+  ])
+}
+
+test "what's left out comes first, then the phase gaps, the boxes and the drops" with scenarios {
+  expect_refusal(four_shortcomings_json, not_found, [
+    "Tower is left out: each outlet with room would put it over 50 m of cable from its generator.",
+    "Truck has 5 A between its phases, and the limit is 4 A.",
+    "Corner box isn't connected: no outlet of its kind is free and has power.",
+    "Cavaquinho would lose 1.19% of its voltage, and its limit is 1%.",
+  ])
+}
+
+test "equipment may be too much for each generator, though not for both" with scenarios {
+  expect_refusal(heavy_subwoofer_json, not_found, [
+    "Subwoofer is left out: its 8.01 A would overload each outlet that it could use, or something upstream.",
+  ])
+}
+
+test "of two vocal systems that can't both have power, the smaller is left out" with scenarios {
+  expect_refusal(one_live_generator_json, not_found, [
+    "Spare vocals is left out: each free outlet depends on a generator of the other vocal system.",
+  ])
+}
+
+test "a measured way that's shorter than a straight line exits with 2" with scenarios {
+  with_tool(() => {
+    expect run_command("-", input: short_way_json) == CommandResult {
+      exit_code: 2,
+      stderr: "powerplan: the measured way between Truck and Tower is shorter than a straight line\n",
+    }
+  })
+}
