@@ -4,11 +4,33 @@
 import ./prices { Prices, usual }
 import ./site { Connector, Site, Stock }
 
-// A large stock has too many combinations to try, so the best of the first ones is taken.
-const max_steps = 500
+// The most cables that are joined in one run, as NOTES.md promises.
+const max_cables_joined = 500
+
+// A large stock has too many combinations to try, so the best of the first ones is taken. Each
+// cable that's added takes a step, so this is also what sets that limit.
+const max_steps = max_cables_joined
 
 // Telling the crew that there's no chain takes trying them all, which is worth more steps.
 const max_steps_to_rule_out = 10_000
+
+// What a run asks of its cables' resistance, in milliohms. If no chain is within `wanted`, the one
+// that comes closest is taken, but never one that's over `most`.
+pub type Resistance = ignored | limited(wanted: Int, most: Int)
+
+fn Resistance.wanted(self) -> Int {
+  if self is :limited(wanted, _) { wanted } else { Int.max_value() }
+}
+
+fn Resistance.most(self) -> Int {
+  if self is :limited(_, most) { most } else { Int.max_value() }
+}
+
+// Where the resistance is ignored, every cable counts as having none. So the search itself never
+// has to ask whether it matters.
+fn Resistance.counted_for(self, stock: Stock) -> Int {
+  if self is :ignored { 0 } else { milliohms(stock) }
+}
 
 pub data Request {
   from: Connector,
@@ -17,11 +39,8 @@ pub data Request {
   max_length: Int,
   load: Int,
   prices: Prices = usual,
-  // In milliohms. If no chain is within this, the one that comes closest is taken.
-  wanted_resistance: Int? = none,
-  // A chain that's over either of these is of no use. The second needs a wanted resistance.
   max_cost: Int = Int.max_value(),
-  max_resistance: Int = Int.max_value(),
+  resistance: Resistance = :ignored,
 }
 
 // Whether each chain that suits this request suits the other too.
@@ -31,7 +50,7 @@ pub fn Request.is_within(self, other: Request) -> Bool {
     and @min_length >= other.min_length
     and @max_length <= other.max_length
     and @max_cost <= other.max_cost
-    and @max_resistance <= other.max_resistance
+    and @resistance.most() <= other.resistance.most()
 }
 
 // `cables` are places in the site's stock, from the outlet on.
@@ -47,7 +66,7 @@ pub fn Chain.resistance(self, site: Site) -> Int {
   @cables.sum(stock => milliohms(site.stock[stock]))
 }
 
-// A kind of cable that can carry the load. Its resistance is 0 if the request doesn't mind that.
+// A kind of cable that can carry the load, with its resistance as the request counts it.
 data Usable {
   stock: Size,
   plug: Size,
@@ -60,12 +79,14 @@ data Usable {
 
 fn Usable.is_adapter(self) -> Bool { @plug != @socket }
 
-// `kinds` has the longest first. `thickest_first` has places in it, if the resistance matters.
+// `kinds` has the longest first. `thickest_first` has places in it, and is empty if no kind has
+// any resistance.
 type Pile { kinds: List<Usable> = [], thickest_first: List<Size> = [] }
 
 fn Pile.rank_by_thickness(edit self) {
-  @thickest_first = List<Size>.filled_by(@kinds.size, place => place)
   kinds = @kinds
+  if kinds.all(cable => cable.resistance == 0) { return @thickest_first.clear() }
+  @thickest_first = List<Size>.filled_by(kinds.size, place => place)
   @thickest_first.sort_by(place => F64(kinds[place].resistance) / F64(kinds[place].length))
 }
 
@@ -99,13 +120,52 @@ fn Pile.least_resistance(self, first: Size, length: Int) -> Int {
   resistance
 }
 
+// What it takes to get from a connector to the inlet: the fewest adapters, and the least resistance
+// of any that lead there.
+data WayToInlet { adapters: Int, resistance: Int }
+
+// Returns the way from each connector, or none if no adapters lead from it to the inlet.
+fn ways_to_inlet(usable: [Usable], connector_count: Size, inlet: Size) -> List<WayToInlet?> {
+  var ways = List<WayToInlet?>.filled(connector_count, none), is_settled = false
+  ways[inlet] = WayToInlet { adapters: 0, resistance: 0 }
+  while not is_settled {
+    is_settled = true
+    for cable in usable {
+      if not cable.is_adapter() { continue }
+      onward = ways[cable.socket] else continue
+      var way = WayToInlet {
+        adapters: onward.adapters + 1,
+        resistance: onward.resistance + cable.resistance,
+      }
+
+      if ways[cable.plug] is some(known) {
+        way.adapters = min(way.adapters, known.adapters)
+        way.resistance = min(way.resistance, known.resistance)
+        if way == known { continue }
+      }
+
+      ways[cable.plug] = way
+      is_settled = false
+    }
+  }
+
+  ways
+}
+
+// How far a chain is over the wanted resistance, and then its cost. Lower is better.
+type Rank = (Int, Int)
+
+const worst_rank: Rank = (Int.max_value(), Int.max_value())
+
 type Search {
   request: Request,
   max_cables: Int,
   usable: Pile,
   adapters: List<Size> = [],  // places in `usable`
-  adapters_needed: List<Int?>,
-  adapters_resistance: List<Int?> = [],  // This is only filled in if the resistance matters.
+  ways: List<WayToInlet?>,
+  // Each pass sets these two.
+  max_resistance: Int = 0,
+  steps_left: Int = 0,
   // The chain so far has its adapters in order, and then its extensions.
   chain: Chain = Chain { cables: [], length: 0 },
   resistance: Int = 0,
@@ -113,55 +173,18 @@ type Search {
   extensions: Pile = Pile {},     // those that fit one of these connectors
   tried: Set<List<Int>> = Set(),  // the adapters that were left, for each chain that was begun
   best: Chain? = none,
-  // How far the best chain is over the wanted resistance, and then its cost. Lower is better.
-  best_rank: (Int, Int) = (0, Int.max_value()),
-  steps_left: Int = 0,
-}
-
-// For each connector, the fewest adapters that lead from it to `goal`, or none if none do.
-fn adapters_needed(usable: [Usable], connector_count: Size, goal: Size) -> List<Int?> {
-  var needed = List<Int?>.filled(connector_count, none), count = 0
-  needed[goal] = 0
-  while needed.has(count) {
-    for cable in usable {
-      if needed[cable.socket] == count and needed[cable.plug] is none {
-        needed[cable.plug] = count + 1
-      }
-    }
-
-    count += 1
-  }
-
-  needed
-}
-
-// For each connector, the least resistance of any adapters that lead from it to `goal`.
-fn adapters_resistance(usable: [Usable], connector_count: Size, goal: Size) -> List<Int?> {
-  var least = List<Int?>.filled(connector_count, none), is_settled = false
-  least[goal] = 0
-  while not is_settled {
-    is_settled = true
-    for cable in usable {
-      total = cable.resistance + (least[cable.socket] else continue)
-      if total < (least[cable.plug] else Int.max_value()) {
-        least[cable.plug] = total
-        is_settled = false
-      }
-    }
-  }
-
-  least
+  best_rank: Rank = worst_rank,
 }
 
 // Returns the chain's rank with this much added, or none if it would be of no use or no better.
-fn Search.rank_with(self, length: Int, count: Int, resistance: Int) -> (Int, Int)? {
+fn Search.rank_with(self, length: Int, count: Int, resistance: Int) -> Rank? {
   cost = @chain.cost(@request.prices) + length + count * @request.prices.cable
   total = @resistance + resistance
-  rank = (max(total - (@request.wanted_resistance else 0), 0), cost)
+  rank = (max(total - @request.resistance.wanted(), 0), cost)
   is_of_use = @chain.cables.size + count <= @max_cables
     and @chain.length + length <= @request.max_length
     and cost <= @request.max_cost
-    and total <= @request.max_resistance
+    and total <= @max_resistance
   if is_of_use and rank < @best_rank { rank } else { none }
 }
 
@@ -222,37 +245,31 @@ fn Search.finish(edit self, missing: Int) {
     grain = grain.gcd(cable.length)
   }
 
-  if @request.wanted_resistance is not none { @extensions.rank_by_thickness() }
+  @extensions.rank_by_thickness()
 
   // Extensions that all come in steps of 5 m can't add 22 m without adding 25.
   @add_extensions(0, if grain == 0 { missing } else { missing.round_up(grain) })
 }
 
-// Whether the chain, which ends in `socket`, could become the best with at least `adapters` more.
-fn Search.is_promising(self, socket: Size, adapters: Int) -> Bool {
+// Whether the chain could become the best, if it takes at least this much to reach the inlet.
+fn Search.is_promising(self, way: WayToInlet) -> Bool {
   missing = max(@request.min_length - @chain.length, 0)
-  longest = if adapters == 0 {
+  longest = if way.adapters == 0 {
     0
   } else {
     @usable.kinds[@adapters.first() else return false].length
   }
 
-  others = @usable.fewest(0, missing - adapters * longest) else return false
-  resistance = if @request.wanted_resistance is none {
-    0
-  } else {
-    to_inlet = @adapters_resistance[socket] else panic("some adapters lead to the inlet")
-    max(@usable.least_resistance(0, missing), to_inlet)
-  }
-
-  @rank_with(missing, adapters + others, resistance) is not none
+  others = @usable.fewest(0, missing - way.adapters * longest) else return false
+  resistance = max(@usable.least_resistance(0, missing), way.resistance)
+  @rank_with(missing, way.adapters + others, resistance) is not none
 }
 
 // Tries each way to go on from a chain of adapters that ends in `socket`. One that leads away from
 // the inlet may still reach other extensions, add length, or get around a thin one.
 fn Search.add_adapters(edit self, socket: Size) {
-  needed = @adapters_needed[socket] else return
-  if not @is_promising(socket, needed) or @steps_left == 0 { return }
+  way = @ways[socket] else return
+  if not @is_promising(way) or @steps_left == 0 { return }
 
   // The same adapters in another order get no further.
   if @chain.cables.size > 2 and not @tried.put(@adapters.map(place => @usable.kinds[place].left)) {
@@ -262,11 +279,11 @@ fn Search.add_adapters(edit self, socket: Size) {
   if not @chain.cables.is_empty() { @steps_left -= 1 }
 
   @visits[socket] += 1
-  if needed == 0 { @finish(max(@request.min_length - @chain.length, 0)) }
+  if way.adapters == 0 { @finish(max(@request.min_length - @chain.length, 0)) }
 
   // It takes two adapters to leave the inlet's connector and come back.
-  if needed > 0 or @is_promising(socket, 2) {
-    for place in @next_adapters(socket, needed) {
+  if way.adapters > 0 or @is_promising(WayToInlet { ..way, adapters: 2 }) {
+    for place in @next_adapters(socket, way.adapters) {
       cable = @usable.kinds[place]
       @usable.kinds[place].left -= 1
       @push(cable)
@@ -292,7 +309,7 @@ fn Search.next_adapters(self, socket: Size, needed: Int) -> List<Size> {
 
   places.sort_by(place => {
     next = @usable.kinds[place].socket
-    (@visits[next] > 0, @adapters_needed[next] != needed - 1)
+    (@visits[next] > 0, @ways[next]?.adapters != needed - 1)
   })
 
   places
@@ -324,7 +341,7 @@ fn usable_kinds(site: Site, left: [Int], request: Request) -> List<Usable> {
       socket: stock.socket.id,
       length: stock.length,
       rating: stock.rating,
-      resistance: if request.wanted_resistance is none { 0 } else { milliohms(stock) },
+      resistance: request.resistance.counted_for(stock),
       left: left[place],
     })
   }
@@ -337,9 +354,9 @@ fn Search.new(site: Site, left: [Int], request: Request) -> Search? {
   if request.min_length > request.max_length { return none }
   var kinds = usable_kinds(site, left, request)
   connector_count = site.connector_names.size
-  needed = adapters_needed(kinds, connector_count, request.to.id)
-  if needed[request.from.id] is none { return none }
-  kinds.retain(cable => needed[cable.socket] is not none)
+  ways = ways_to_inlet(kinds, connector_count, request.to.id)
+  if ways[request.from.id] is none { return none }
+  kinds.retain(cable => ways[cable.socket] is not none)
   if kinds.sum(cable => cable.length * cable.left) < request.min_length { return none }
 
   // Of two cables that are alike, the thinner goes first, which saves the other for a heavy load.
@@ -348,7 +365,7 @@ fn Search.new(site: Site, left: [Int], request: Request) -> Search? {
     request,
     max_cables: site.limits.max_cables_per_run else Int.max_value(),
     usable: Pile { kinds },
-    adapters_needed: needed,
+    ways,
     visits: List.filled(connector_count, 0),
   }
 
@@ -356,16 +373,13 @@ fn Search.new(site: Site, left: [Int], request: Request) -> Search? {
     if cable.is_adapter() { search.adapters.push(place) }
   }
 
-  if request.wanted_resistance is not none {
-    search.usable.rank_by_thickness()
-    search.adapters_resistance =
-      adapters_resistance(search.usable.kinds, connector_count, request.to.id)
-  }
-
+  search.usable.rank_by_thickness()
   search
 }
 
-fn Search.run(edit self, steps: Int) {
+// Looks among the chains that have at most this resistance.
+fn Search.run_pass(edit self, max_resistance: Int, steps: Int) {
+  @max_resistance = max_resistance
   @steps_left = steps
   @tried.clear()
   @add_adapters(@request.from.id)
@@ -374,13 +388,12 @@ fn Search.run(edit self, steps: Int) {
 // Returns the cheapest chain that it finds. `left` says how many of each kind may be used.
 pub fn find(site: Site, left: [Int], request: Request) -> Chain? {
   var search = try Search(site, left, request)
-  search.run(max_steps)
+  wanted = request.resistance.wanted()
+  most = request.resistance.most()
 
-  // Chains with too much resistance only get their turn now, so that they don't use up the steps.
-  if request.wanted_resistance is not none and search.best is none {
-    search.best_rank = (Int.max_value(), 0)
-    search.run(max_steps)
-  }
+  // Chains that are over the wanted resistance wait for a second pass, or they'd use up the steps.
+  search.run_pass(min(wanted, most), max_steps)
+  if search.best is none and wanted < most { search.run_pass(most, max_steps) }
 
   var chain = try take search.best
   chain.put_in_order(site)
@@ -389,10 +402,8 @@ pub fn find(site: Site, left: [Int], request: Request) -> Chain? {
 
 // Whether it's certain that there's no chain. That `find` has none doesn't show it.
 pub fn is_ruled_out(site: Site, left: [Int], request: Request) -> Bool {
-  require request.wanted_resistance is none
-
   if find(site, left, request) is not none { return false }
   var search = Search(site, left, request) else return true
-  search.run(max_steps_to_rule_out)
+  search.run_pass(request.resistance.most(), max_steps_to_rule_out)
   search.best is none and search.steps_left > 0
 }

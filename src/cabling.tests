@@ -105,6 +105,12 @@ test "short extensions aren't tried once there's no room for the adapter" {
   expect chosen(site_of(offers), Request { ..request(55, to: 1), max_length: 5500 }) == [0, 1]
 }
 
+test "a run may join 500 cables, and no more" {
+  site = site_of([extension(1)])
+  expect find(site, [1000], request(500))?.cables.size == 500
+  expect find(site, [1000], request(501)) is none
+}
+
 test "a run that takes more cables than are ever joined isn't ruled out" {
   var site = site_of([extension(1)])
   site.stock[0].length = 1
@@ -115,7 +121,7 @@ test "a run that takes more cables than are ever joined isn't ruled out" {
 }
 
 fn within(meters: Int, milliohms: Int, to: Size = 0) -> Request {
-  Request { ..request(meters, to), wanted_resistance: milliohms }
+  Request { ..request(meters, to), resistance: :limited(milliohms, Int.max_value()) }
 }
 
 test "thicker cables are only taken as far as the resistance needs them" {
@@ -136,8 +142,10 @@ test "a chain that costs too much, or has too much resistance, isn't taken" {
   site = site_of([extension(10), Offer { ..extension(30), mm2: 6 }])
   expect chosen(site, Request { ..request(10), max_cost: 1500 }) == [0]
   expect chosen(site, Request { ..request(10), max_cost: 1499 }) is none
-  expect chosen(site, Request { ..within(10, 0), max_resistance: 113 }) == [1]
-  expect chosen(site, Request { ..within(10, 0), max_resistance: 112 }) is none
+  expect chosen(site, Request { ..request(10), resistance: :limited(0, 113) }) == [1]
+  expect chosen(site, Request { ..request(10), resistance: :limited(0, 112) }) is none
+  expect is_ruled_out(site, [2, 2], Request { ..request(10), resistance: :limited(0, 112) })
+  expect not is_ruled_out(site, [2, 2], Request { ..request(10), resistance: :limited(0, 113) })
 }
 
 test "a request that's within one with no chain has none either" (

@@ -49,12 +49,13 @@ fn Placer.rations(edit self, site: Site, draft: Draft) -> List<Int> {
 
 // Narrows a request to the chains that might cost less than this, with their drop.
 fn costing_less(request: Request, cost: Int, outlook: Outlook?) -> Request {
-  for_drop = cost - request.min_length - request.prices.cable
-  Request {
-    ..request,
-    max_cost: cost - 1,
-    max_resistance: outlook?.max_resistance(for_drop) else Int.max_value(),
+  var narrowed = Request { ..request, max_cost: cost - 1 }
+  if outlook is some(drop) and request.resistance is :limited(wanted, _) {
+    for_drop = cost - request.min_length - request.prices.cable
+    narrowed.resistance = :limited(wanted, drop.max_resistance(for_drop))
   }
+
+  narrowed
 }
 
 // Plugs a unit straight into a source. `surcharge` says what a source adds to the cost, or none if
@@ -119,7 +120,11 @@ fn Placer.plug_directly(
       max_length: allowance - draft.path_length(candidate.source),
       load,
       prices: draft.prices,
-      wanted_resistance: outlook?.wanted_resistance(drop_percent),
+      resistance: if outlook is some(drop) {
+        :limited(drop.wanted_resistance(drop_percent), Int.max_value())
+      } else {
+        :ignored
+      },
     }
 
     // Only a chain that could beat the best is worth looking for, and only once.
