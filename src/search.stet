@@ -2,8 +2,9 @@
 // The seeds and the number of rounds are fixed, so the same site always gets the same plan.
 import random { Rng }
 import ./draft { Draft }
-import ./placing { Placer, Rationing }
+import ./placing { Placer }
 import ./prices { Prices }
+import ./rationing { Rationing }
 import ./site { Site }
 
 pub type Effort = Int where 1 <= it <= 1000
@@ -84,18 +85,18 @@ fn choose_to_trade(site: Site, draft: Draft, center: Size, edit rng: Rng) -> Lis
 }
 
 // Chooses for a search that's stuck, perhaps because one run has the cables that another needs.
-fn choose_rationing(site: Site, edit rng: Rng) -> Rationing {
+fn choose_rationing(site: Site, edit rng: Rng) -> Rationing? {
   match rng.below(10) {
     0 => :at_random
     1 => :shared_by(rng.between(1, site.units.size))
-    else => :off
+    else => none
   }
 }
 
 // `suspect` is a unit whose run is to be laid again.
 fn rework(site: Site, edit draft: Draft, edit placer: Placer, suspect: Size? = none) {
   var waiting = placer.rng.sample(draft.unpowered(site), 4)
-  placer.rationing = if placer.is_stuck { choose_rationing(site, edit placer.rng) } else { :off }
+  placer.rationing = if placer.is_stuck { choose_rationing(site, edit placer.rng) } else { none }
   center = if suspect is some(unit) {
     draft.unplug(unit)
     waiting.push_unique(unit)
