@@ -1,10 +1,10 @@
 // Looks for a good wiring by unplugging part of a draft and plugging it in again, many times over.
 // The seeds and the number of rounds are fixed, so the same site always gets the same plan.
-import random { Rng }
+import random
 import ./draft { Draft }
 import ./placing { Placer }
 import ./prices { Prices }
-import ./rationing { Rationing }
+import ./reworking { choose_suspect, rework }
 import ./site { Site }
 
 pub type Effort = Int where 1 <= it <= 1000
@@ -18,127 +18,6 @@ const first_tolerance = 10_000
 
 // A search is stuck if it has gone this many rounds and never powered all of the equipment.
 const patience = 300
-
-const noise_levels = [0, 500, 3000, 10_000, 100_000]
-
-// Returns up to `count` units, chosen at random among those that pass the test.
-fn sample_where(site: Site, edit rng: Rng, count: Size, wanted: fn(Size) -> Bool) -> List<Size> {
-  var units = List<Size>()
-  for unit in 0..site.units.size {
-    if wanted(unit) { units.push(unit) }
-  }
-
-  rng.sample(units, count)
-}
-
-fn nearest_plugged(site: Site, draft: Draft, center: Size, count: Size) -> List<Size> {
-  var nearest = List<(Int, Size)>()
-  for unit in 0..site.units.size {
-    if draft.source(unit) is none { continue }
-    entry = (site.needed_length(center, unit), unit)
-    if nearest.size == count and not (nearest.last() is some(last) and entry < last) { continue }
-    nearest.insert(nearest.partition_point(other => other < entry), entry)
-    nearest.truncate(count)
-  }
-
-  nearest.map(((_, unit)) => unit)
-}
-
-// Chooses units that are likely to be in each other's way.
-fn choose_to_unplug(site: Site, draft: Draft, center: Size, edit rng: Rng) -> List<Size> {
-  var units = nearest_plugged(site, draft, center, rng.below(7))
-  count = rng.between(1, 5)
-  units += match rng.below(20) {
-    0 => sample_where(site, edit rng, 40, unit => draft.root(unit) == draft.root(center))
-    1 => sample_where(site, edit rng, 20, unit => site.units[unit].is_vocal())
-    2..=4 =>
-      sample_where(site, edit rng, 12, unit => unit == center or draft.source(unit) == center)
-    5..=9 if not site.stock.is_empty() => {
-      stock = rng.below(site.stock.size)
-      sample_where(site, edit rng, count, unit => draft.uses_stock(unit, stock))
-    }
-    else => sample_where(site, edit rng, count, unit => draft.source(unit) is not none)
-  }
-
-  units.retain(unit => draft.source(unit) is not none)
-  units
-}
-
-// A box is held to its generator for as long as any tied equipment stays plugged into it. So this
-// chooses some neighboring boxes and all that's plugged into them, for the generators to trade.
-fn choose_to_trade(site: Site, draft: Draft, center: Size, edit rng: Rng) -> List<Size> {
-  var nearest = List<Size>()
-  for place, unit in site.units {
-    if unit.kind is :box(_) { nearest.push(place) }
-  }
-
-  nearest.sort_by_int(box => site.needed_length(center, box))
-  count = rng.between(2, 3)
-  boxes = rng.sample(nearest.first_items(4), count)
-
-  var units = copy boxes
-  for unit in 0..site.units.size {
-    if draft.source(unit) is some(source) and boxes.has(source) { units.push(unit) }
-  }
-
-  units
-}
-
-// Chooses for a search that's stuck, perhaps because one run has the cables that another needs.
-fn choose_rationing(site: Site, edit rng: Rng) -> Rationing? {
-  match rng.below(10) {
-    0 => :at_random
-    1 => :shared_by(rng.between(1, site.units.size))
-    else => none
-  }
-}
-
-// `suspect` is a unit whose run is to be laid again.
-fn rework(site: Site, edit draft: Draft, edit placer: Placer, suspect: Size? = none) {
-  var waiting = placer.rng.sample(draft.unpowered(site), 4)
-  placer.rationing = if placer.is_stuck { choose_rationing(site, edit placer.rng) } else { none }
-  center = if suspect is some(unit) {
-    draft.unplug(unit)
-    waiting.push_unique(unit)
-    unit
-  } else if not waiting.is_empty() and placer.rng.chance(0.5) {
-    waiting[0]
-  } else {
-    placer.rng.below(site.units.size)
-  }
-
-  // A site with no ties draws no random number here, since that would change its plan.
-  is_trade = draft.tied_to(center) is not none and placer.rng.chance(0.2)
-  chosen = if is_trade {
-    choose_to_trade(site, draft, center, edit placer.rng)
-  } else {
-    choose_to_unplug(site, draft, center, edit placer.rng)
-  }
-
-  for unit in chosen {
-    draft.unplug(unit)
-    waiting.push_unique(unit)
-  }
-
-  placer.rng.shuffle(edit waiting)
-
-  // In a trade the equipment is plugged in first, and its ties then decide each box's generator.
-  if is_trade {
-    waiting.sort_by(unit => site.units[unit].kind is :equipment(_, _))
-  }
-
-  // An empty box waits until the end, when it's plugged in only if some equipment chose it.
-  for box, unit in site.units {
-    if unit.kind is not :box(_) or draft.load(box) > 0 { continue }
-    if box == center or (draft.source(box) is not none and placer.rng.chance(0.5)) {
-      draft.unplug(box)
-      waiting.insert(0, box)
-    }
-  }
-
-  placer.noise = noise_levels[placer.rng.below(noise_levels.size)]
-  placer.plug_all(site, edit draft, waiting)
-}
 
 fn search(site: Site, start: Draft, rounds: Int, seed: Int) -> Draft {
   var placer = Placer { rng: random.new(seed) }, current = start
@@ -171,18 +50,6 @@ fn search(site: Site, start: Draft, rounds: Int, seed: Int) -> Draft {
   }
 
   best
-}
-
-// Chooses some equipment that's over its limit on the drop, or a box on its way to the generator.
-fn choose_suspect(site: Site, draft: Draft, excess: [F64], edit rng: Rng) -> Size? {
-  var suspect = try sample_where(site, edit rng, 1, unit => excess[unit] > 0.0).first()
-  while draft.source(suspect) is some(above)
-      and draft.source(above) is not none
-      and rng.chance(0.3) {
-    suspect = above
-  }
-
-  suspect
 }
 
 // What each piece of equipment costs for each 0.01% that it's over its limit on the drop. A weight

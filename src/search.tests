@@ -1,5 +1,5 @@
 import ./plan
-import ./samples { cavaquinho, corner, corner_at, corner_box, lead_vocals, with_max_drop }
+import ./samples { corner, corner_at, with_max_drop }
 import ./site_file
 
 test "the example needs every cable, and gets its best plan" {
@@ -25,12 +25,4 @@ test "a site with no cables leaves everything out" {
 test "a limit on the drop that's kept anyway changes nothing" {
   site = site_file.read(with_max_drop(corner_at("127"), "7.72"))
   expect best_draft(site).runs(site) == best_draft(corner()).runs(corner())
-}
-
-test "the nearest units come first, and no more than were asked for" {
-  site = corner()
-  draft = best_draft(site)
-  count = each(0..=3)
-  expect nearest_plugged(site, draft, lead_vocals, count)
-    == [lead_vocals, corner_box, cavaquinho].first_items(count)
 }
