@@ -260,6 +260,7 @@ pub Score is Ordered
 
 pub fn Score.is_plan(self) -> Bool { @unpowered == 0 and @excess_gap == 0 and @excess_loss == 0 }
 
+// This takes no notice of the drop.
 pub fn Draft.score(self, site: Site) -> Score {
   var score = Score { unpowered: @unpowered(site).size, excess_gap: 0, cost: 0 }
   for place, node in @nodes {
@@ -270,11 +271,12 @@ pub fn Draft.score(self, site: Site) -> Score {
     }
   }
 
-  if @prices.excess_drop is not none {
-    score.excess_loss = @excess_losses(site).sum().to_int_clamped(0, Int.max_value())
-  }
-
   score
+}
+
+pub fn Draft.score_with_drop(self, site: Site) -> Score {
+  excess_loss = @excess_losses(site).sum().to_int_clamped(0, Int.max_value())
+  Score { ..@score(site), excess_loss }
 }
 
 // Adds the runs below a unit, branch by branch, and gives each its own outlet and cables.

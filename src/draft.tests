@@ -79,12 +79,6 @@ test "an unplugged box is tied for as long as any of its branch is" {
 
 fn limited(percent: Str) -> Site { site_file.read(with_max_drop(corner_at("127"), percent)) }
 
-fn minding_drop(site: Site) -> Draft {
-  var draft = by_hand(site)
-  draft.prices.excess_drop = 12_700  // This makes a microvolt cost 1.
-  draft
-}
-
 test "a draft's losses are those of its runs" {
   site = limited("0.01")
   excess = by_hand(site).excess_losses(site)
@@ -93,17 +87,17 @@ test "a draft's losses are those of its runs" {
   }
 }
 
-test "the score only counts the drop if the prices do" {
+test "only the score with the drop counts it" {
   site = limited("7")
   expect by_hand(site).score(site).is_plan()
-  expect minding_drop(site).score(site).excess_loss == 9_792_000 - 7 * 1_270_000
+  expect by_hand(site).score_with_drop(site).excess_loss == 9_792_000 - 7 * 1_270_000
 }
 
 test "an outlook allows for what's lost upstream, and for the others on the line" {
   site = limited("7")
-  var draft = minding_drop(site)
+  var draft = by_hand(site)
   draft.unplug(far_speakers)
-  margins = draft.margins(site) else panic("the prices mind the drop")
+  margins = draft.margins(site, drop_price: 12_700)  // This makes a microvolt cost 1.
   banks = site.units[corner_box].banks
 
   // On L3, the trunk loses 188 milliohms times 9 A, of the 8.89 V that may be lost.

@@ -65,9 +65,9 @@ pub fn Draft.excess_losses(self, site: Site) -> List<F64> {
 // and `price` is for each microvolt that's over.
 pub type Margins { by_unit: List<Lines>, price: F64 }
 
-// Returns none if the draft's prices take no notice of the drop.
-pub fn Draft.margins(self, site: Site) -> Margins? {
-  price = F64(try @prices.excess_drop) / F64(try site.volts)
+// `drop_price` is for each 0.01% that equipment loses beyond its limit.
+pub fn Draft.margins(self, site: Site, drop_price: Int) -> Margins {
+  price = F64(drop_price) / F64(site.volts else panic("a limit on the drop needs volts"))
   var by_unit = List.filled(@nodes.size, unlimited)
   for unit in 0..@nodes.size {
     var left = own_margins(site, unit) else continue

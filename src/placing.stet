@@ -24,6 +24,7 @@ pub type Placer {
   pub rng: Rng,
   pub noise: Int = 0,                // the most that's added at random to an outlet's cost
   pub rationing: Rationing? = none,  // for every run, or none to choose for each
+  pub drop_price: Int? = none,       // one of `prices.for_drop`, or none if the drop costs nothing
   // Some equipment is left out round after round, so hopeless strings of boxes aren't begun. Doing
   // that always would draw other random numbers, and change the plans of ordinary streets.
   pub is_stuck: Bool = false,
@@ -107,13 +108,13 @@ fn Placer.choose_rationing(edit self) -> Rationing {
   @rationing else if skips_kinds { :skip_kinds } else { :off }
 }
 
-fn Placer.vary(edit self, site: Site, draft: Draft, unit: Size, minds_drop: Bool) -> Variation {
+fn Placer.vary(edit self, site: Site, draft: Draft, unit: Size) -> Variation {
   rationing = @choose_rationing()
   allowed = rationing.allowed(site, draft.cables_left, edit @rng)
   is_box = site.units[unit].kind is :box(_)
   spare_percent = if is_box and @rng.chance(thicker_chance) { @rng.between(1, 100) } else { 0 }
   drop_chance = if is_box { box_drop_chance } else { equipment_drop_chance }
-  drop_percent = if minds_drop and @rng.chance(drop_chance) {
+  drop_percent = if @drop_price is not none and @rng.chance(drop_chance) {
     @rng.between(min_drop_percent, max_drop_percent)
   } else {
     100
@@ -217,9 +218,9 @@ fn Placer.plug_directly(
   unit: Size,
   surcharge: fn(Size) -> Int?,
 ) -> Bool {
-  margins = draft.margins(site)
+  margins = @drop_price.map(price => draft.margins(site, price))
   candidates = @rank_outlets(site, draft, margins, unit, surcharge)
-  variation = @vary(site, draft, unit, minds_drop: margins is not none)
+  variation = @vary(site, draft, unit)
   offer = cheapest_offer(site, draft, margins, unit, candidates, variation) else return false
   draft.plug(site, unit, offer.candidate.source, offer.candidate.bank, offer.chain)
   true
