@@ -157,6 +157,6 @@ The scripts in test/ need python3, and share no code with the program:
 - detours.py audits the warnings for 100 sites with ways measured between any two units.
 - long_waits.py, drawn_waits.py and drawn_refusals.py compare the processor time for 18 streets that have adapters both ways, limits on the drop or many power strips with that for ordinary ones.
 - missing_cables.py tries 300 small files. Where a refusal asks for just one run, it adds that cable, and requires a plan.
-- small_sites.py gives the program 200 small files, and tries every wiring of each. The program has to print a plan exactly when there is one, and it has to be the cheapest and pass the audit. src/exhaustive.tests compares the planner with 150 more, judged by the proved check, and src/planner.tests checks each box's line in 2,000 attempts against trying every cable.
+- small_sites.py gives the program 200 small files, and tries every wiring of each. The program has to print a plan exactly when there is one, and it has to be the cheapest and pass the audit. src/exhaustive.tests compares the planner with 150 more, judged by the proved check, and src/box_reasons.tests checks each box's line in 2,000 attempts against trying every cable.
 - small_drops.py takes 80 more, and requires the same wiring with `volts` as without. For those that have a plan, it lowers a limit on the drop until there's none, and makes that comparison with every wiring at each step.
 - small_ties.py takes 120. For those that have a plan, it ties one piece of equipment after another to any generator, and makes that comparison at each step. It works out the reasons about impossible ties for itself.

@@ -131,10 +131,10 @@ fn Draft.gap_cost(self, site: Site, gap: Int) -> Int {
 }
 
 // Why a unit can't be plugged into an outlet.
-pub type Obstacle = no_outlet | other_generator | other_vocals | overload
+pub type Blocker = no_outlet | other_generator | other_vocals | overload
 
 // `open` has what the change in balance would cost.
-pub type Access = open(Int) | blocked(Obstacle)
+pub type Access = open(Int) | blocked(Blocker)
 
 // Says whether an unplugged unit could be plugged into a bank, given the cables.
 pub fn Draft.access(self, site: Site, unit: Size, source: Size, bank: Size) -> Access {
