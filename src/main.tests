@@ -1,6 +1,8 @@
 // These tests run the real main on a simulated machine.
 import server/scenarios { CommandResult, run_command, write_file }
-import ./samples { corner_at, corner_json, tower_json, with_measured }
+import ./samples {
+  corner_at, corner_json, tied_cavaquinho_json, tower_json, two_towers_json, with_measured,
+}
 
 fn with_tool(scene: fn()) {
   scenarios.run(main, autostart: false, files: [("corner.json", corner_json)], scene)
@@ -273,7 +275,6 @@ test "a drop that can't be kept exits with 1, and a missing voltage or section w
   })
 }
 
-const tied_cavaquinho_json: Str = embed "../test/sites/tied_cavaquinho.json"
 const tied_strip_json: Str = embed "../test/sites/tied_strip.json"
 const crossed_ties_json: Str = embed "../test/sites/crossed_ties.json"
 const tied_drop_json: Str = embed "../test/sites/tied_drop.json"
@@ -439,7 +440,6 @@ test "a tie that can't be kept exits with 1, and the reason names the generator"
   })
 }
 
-const two_towers_json: Str = embed "../test/sites/two_towers.json"
 const two_trunks_json: Str = embed "../test/sites/two_trunks.json"
 
 test "two towers share the long cables" with scenarios {

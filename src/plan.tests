@@ -83,17 +83,17 @@ test "no part of the backup may share a generator with the main vocals" {
   expect on_site(`"amps": 3.5`, `"amps": 3.5, "role": "backup_vocals"`) == :shared_vocals
 }
 
-fn with_tie(unit: Size, generator: Size) -> BrokenRule? {
+fn verdict_if_tied(unit: Size, generator: Size) -> BrokenRule? {
   var site = corner()
   site.units[unit].tied_to = generator
   verdict(site, corner_runs())
 }
 
 test "tied equipment is fed by its generator, directly or through a box" {
-  expect with_tie(spare_vocals, portable) is none
-  expect with_tie(spare_vocals, truck) == :wrong_generator
-  expect with_tie(cavaquinho, truck) is none
-  expect with_tie(cavaquinho, portable) == :wrong_generator
+  expect verdict_if_tied(spare_vocals, portable) is none
+  expect verdict_if_tied(spare_vocals, truck) == :wrong_generator
+  expect verdict_if_tied(cavaquinho, truck) is none
+  expect verdict_if_tied(cavaquinho, portable) == :wrong_generator
 }
 
 test "the electrician's other limits are kept" {

@@ -1,6 +1,6 @@
 import ./samples {
-  corner, corner_at, corner_json, corner_with, portable, tied_corner, with_max_drop,
-  with_own_max_drop, with_tie,
+  corner, corner_at, corner_json, corner_with, portable, tied_cavaquinho_json, tied_corner,
+  two_towers_json, with_max_drop, with_own_max_drop, with_tie,
 }
 import ./site_file
 
@@ -170,8 +170,6 @@ test "the run that tied equipment lacks is from its own generator, though anothe
 }
 
 // In each of these, the truck is near, and has an outlet with room.
-const tied_cavaquinho_json: Str = embed "../test/sites/tied_cavaquinho.json"
-
 fn why_cavaquinho_is_left_out(before: Str, after: Str) -> Text {
   _ = make_plan(site_file.read(tied_cavaquinho_json.replace(before, after))) catch e {
     :not_found([reason]) = e else panic("it takes a search to see this")
@@ -204,8 +202,6 @@ test "ties can't ask more of a generator than it may give" {
     "Over all phases, the equipment tied to Portable draws 25 A, and Portable may give 16 A.",
   ])
 }
-
-const two_towers_json: Str = embed "../test/sites/two_towers.json"
 
 fn lengths_laid(site: Site) -> List<List<Int>> {
   make_plan(site).runs.map(run => run.cables.map(cable => site.stock[cable.stock].length / 100))

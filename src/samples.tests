@@ -6,6 +6,8 @@ import ./wiring { Cable, Outlet, Run }
 pub const corner_json: Str = embed "../examples/corner.json"
 pub const tower_json: Str = embed "../test/sites/tower.json"
 pub const shared_strip_json: Str = embed "../test/sites/shared_strip.json"
+pub const tied_cavaquinho_json: Str = embed "../test/sites/tied_cavaquinho.json"
+pub const two_towers_json: Str = embed "../test/sites/two_towers.json"
 
 // The places of the example's units and kinds of cable.
 pub const truck = 0

@@ -1,18 +1,16 @@
-import ./samples { corner_at, with_max_drop, with_own_max_drop, with_tie }
-
-const corner: Str = embed "../examples/corner.json"
+import ./samples { corner_at, corner_json, with_max_drop, with_own_max_drop, with_tie }
 
 // Returns why the example is refused after a change to its text.
-fn refusal(before: Str, after: Str, source: Str = corner) -> Text {
+fn refusal(before: Str, after: Str, source: Str = corner_json) -> Text {
   expect source.contains(before)
   _ = read(source.replace(before, after)) catch e { return e.message }
   "accepted"
 }
 
-fn with_measured(entries: Str) -> Text { `"measured": [` + entries + `], "cables":` }
+fn measured_before_cables(entries: Str) -> Text { `"measured": [` + entries + `], "cables":` }
 
 test "a site is read in exact units" {
-  found = read(corner)
+  found = read(corner_json)
   single = Connector { id: 0, is_three_phase: false }
   expect found.limits == Limits { load_percent: 80, slack: 200 }
   expect found.units.map(unit => unit.kind) == [
@@ -33,7 +31,7 @@ test "a site is read in exact units" {
 
 test "the optional limits are read" {
   more = `"max_phase_gap_amps": 7.5, "max_path_meters": 120, "max_cables_per_run": 2, "slack`
-  expect read(corner.replace(`"slack`, more)).limits == Limits {
+  expect read(corner_json.replace(`"slack`, more)).limits == Limits {
     load_percent: 80,
     slack: 200,
     max_phase_gap: 750,
@@ -45,7 +43,7 @@ test "the optional limits are read" {
 test "the voltage and the cables' sections are read" {
   found = read(corner_at("127.5"))
   expect found.volts == 12_750 and found.stock.map(stock => stock.section) == [600, 250, 150]
-  expect read(corner).volts is none
+  expect read(corner_json).volts is none
 }
 
 test "a cable needs its section only if there's a voltage" {
@@ -73,11 +71,11 @@ test "the lower limit on the drop applies, and only to equipment" {
 }
 
 test "a limit on the drop needs a voltage" {
-  expect read(with_max_drop(corner, "5")) fails InvalidSite {
+  expect read(with_max_drop(corner_json, "5")) fails InvalidSite {
     message: `"max_drop_percent" needs "volts", at the top of the file`,
   }
 
-  expect read(with_own_max_drop(corner, "Subwoofer", "5")) fails InvalidSite {
+  expect read(with_own_max_drop(corner_json, "Subwoofer", "5")) fails InvalidSite {
     message: `Subwoofer: its "max_drop_percent" needs "volts", at the top of the file`,
   }
 }
@@ -92,42 +90,44 @@ test "a limit on the drop is above 0 and at most 100, and a box can't have one" 
 }
 
 test "a tie names a generator, whatever its case and spaces" {
-  source = with_tie(with_tie(corner, "Cavaquinho", " portABLE\u{200b} "), "Far speakers", "Truck")
+  source =
+    with_tie(with_tie(corner_json, "Cavaquinho", " portABLE\u{200b} "), "Far speakers", "Truck")
   expect read(source).units.map(unit => unit.tied_to) == [none, none, none, none, none, 1, none, 0]
 }
 
 test "a tie to anything but a generator is refused, with both names" {
   name = each("Inverter", "Corner box", "Cavaquinho", "Trunk", "Port able", "", " ")
-  expect refusal("NAME", name, with_tie(corner, "Cavaquinho", "NAME"))
+  expect refusal("NAME", name, with_tie(corner_json, "Cavaquinho", "NAME"))
     == "Cavaquinho: no generator is named {name}"
 }
 
 test "only equipment can be tied" {
-  expect read(with_tie(corner, each("Corner box", "Portable"), "Truck")) fails InvalidSite { .. }
+  name = each("Corner box", "Portable")
+  expect read(with_tie(corner_json, name, "Truck")) fails InvalidSite { .. }
 }
 
 test "two generators with one name are refused like any two units" {
-  expect refusal("Portable", "truck", with_tie(corner, "Cavaquinho", "Truck"))
+  expect refusal("Portable", "truck", with_tie(corner_json, "Cavaquinho", "Truck"))
     == "more than one generator, box or piece of equipment is named truck"
 }
 
 test "a cable follows the streets, unless the way was measured" {
-  expect read(corner).needed_length(2, 5) == 300 + 400 + 200
+  expect read(corner_json).needed_length(2, 5) == 300 + 400 + 200
 
   way = `{ "between": ["cavaquinho", "Corner box"], "meters": 5 }`
-  found = read(corner.replace(`"cables":`, with_measured(way)))
+  found = read(corner_json.replace(`"cables":`, measured_before_cables(way)))
   expect found.needed_length(2, 5) == 700 and found.needed_length(5, 2) == 700
   expect found.needed_length(2, 6) == 1700
 }
 
 test "a measured way has to be possible" {
   way = `{ "between": ["Truck", "Subwoofer"], "meters": 30 }`
-  expect refusal(`"cables":`, with_measured(way.replace("30", "29.99")))
+  expect refusal(`"cables":`, measured_before_cables(way.replace("30", "29.99")))
     == "the measured way between Truck and Subwoofer is shorter than a straight line"
-  expect refusal(`"cables":`, with_measured("{way}, {way}")).ends_with("is given twice")
-  expect refusal(`"cables":`, with_measured(way.replace("Subwoofer", "Truck")))
+  expect refusal(`"cables":`, measured_before_cables("{way}, {way}")).ends_with("is given twice")
+  expect refusal(`"cables":`, measured_before_cables(way.replace("Subwoofer", "Truck")))
     .ends_with("needs two different ends")
-  expect refusal(`"cables":`, with_measured(way.replace("Subwoofer", "Sub")))
+  expect refusal(`"cables":`, measured_before_cables(way.replace("Subwoofer", "Sub")))
     .ends_with("no generator, box or piece of equipment is named Sub")
 }
 
@@ -170,7 +170,7 @@ test "wiring that can't exist is refused" {
 }
 
 test "a damaged file is read or refused, and never crashes" (position: u16, new_byte: u8?) {
-  var source = copy corner.bytes
+  var source = copy corner_json.bytes
   index = Int(position) % source.size
   if new_byte is some(byte) { source[index] = byte } else { source.truncate(index) }
   _ = read(source.utf8_lossy()) catch e {
@@ -184,7 +184,7 @@ fn phase_read(supply: Str, connector: Str, phase: Str) -> Text {
   outlet = `{ "connector": "C", "amps": 20 }`.replace("C", connector).replace(" }", phase + " }")
   unit = `{ "name": "New", "at": [0, 0], ` + supply + `, "outlets": [` + outlet + "] },"
   list = if supply.contains("inlet") { `"boxes": [` } else { `"generators": [` }
-  found = read(corner.replace(list, list + unit)) catch _ { return "refused" }
+  found = read(corner_json.replace(list, list + unit)) catch _ { return "refused" }
   added = found.units.first_where(each => each.name == "New") else panic("it was entered")
   if added.banks[0].phase is some(only) { "L{only + 1}" } else { "as supplied" }
 }
