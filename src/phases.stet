@@ -3,6 +3,8 @@ import ./safety { is_safe, socket_after }
 import ./site { Site, Unit }
 import ./wiring { Run, depends_on, draw_of, generator_load_of, phase_of }
 
+part proofs/phases
+
 pub spec fn has_three_phase_inlet(site: Site, unit: Int) -> Bool {
   site.units.get(unit) is some(found) and found.inlet is some(inlet) and inlet.is_three_phase
 }
@@ -57,16 +59,6 @@ pub proof fn other_phase_is_idle(site: Site, runs: [Run], through: Int, on: Int)
   }
 }
 
-proof fn phase_is_passed_on(site: Site, runs: [Run], at: Int, through: Int) {
-  require wiring.is_downstream(runs, at, through) and phase_of(site, runs, through) is not none
-  decreases max(at, 0)
-  claim phase_of(site, runs, at) == phase_of(site, runs, through)
-
-  if at != through and wiring.upstream_of(runs, at) is some(above) {
-    phase_is_passed_on(site, runs, above, through)
-  }
-}
-
 // What a unit draws, over all of its phases.
 pub spec fn demand_of(unit: Unit) -> Int {
   :equipment(draw, _) = unit.kind else return 0
@@ -91,49 +83,9 @@ pub proof fn every_amp_is_counted(site: Site, runs: [Run]) {
   claim range_list(0, site.units.size).sum(unit => output_of(site, runs, unit))
     == site.units.sum(unit => demand_of(unit))
 
-  units = range_list(0, site.units.size)
-  places = range_list(0, runs.size)
-
   // Both sides are what the runs deliver, since each run has one generator and one target.
-  prove every unit in units {
-    output_of(site, runs, unit) == places.sum(at => drawn_from(site, runs, at, unit))
-  } by {
-    output_is_drawn(site, runs, unit, runs.size)
-  }
-
-  prove every at in places {
-    delivered(site, runs, at) == units.sum(unit => drawn_from(site, runs, at, unit))
-  } by {
-    run_has_one_generator(site, runs, at)
-  }
-
-  sum_by_rows_or_columns(
-    units,
-    places,
-    (unit, at) => drawn_from(site, runs, at, unit),
-    unit => output_of(site, runs, unit),
-    at => delivered(site, runs, at),
-  )
-
-  prove every unit in units {
-    demand_at(site, unit) == places.sum(at => delivered_to(site, runs, at, unit))
-  } by {
-    unit_has_one_run(site, runs, unit)
-  }
-
-  prove every at in places {
-    delivered(site, runs, at) == units.sum(unit => delivered_to(site, runs, at, unit))
-  } by {
-    only_term(site.units.size, runs[at].target, unit => delivered_to(site, runs, at, unit))
-  }
-
-  sum_by_rows_or_columns(
-    units,
-    places,
-    (unit, at) => delivered_to(site, runs, at, unit),
-    unit => demand_at(site, unit),
-    at => delivered(site, runs, at),
-  )
+  outputs_are_delivered(site, runs)
+  units_are_delivered(site, runs, unit => demand_of(unit))
 }
 
 // A generator gives at least what the equipment that's tied to it draws.
@@ -141,125 +93,15 @@ pub proof fn tied_demand_is_drawn(site: Site, runs: [Run], generator: Int) {
   require is_safe(site, runs)
   claim site.units.sum(unit => tied_demand_of(unit, generator)) <= output_of(site, runs, generator)
 
-  units = range_list(0, site.units.size)
-  places = range_list(0, runs.size)
-
   // The left side is what the runs deliver to tied equipment, and each of those runs depends on it.
-  prove every unit in units {
-    tied_demand_at(site, unit, generator)
-      == places.sum(at => delivered_if_tied(site, runs, at, unit, generator))
-  } by {
-    tied_unit_has_one_run(site, runs, unit, generator)
-  }
-
+  units_are_delivered(site, runs, unit => tied_demand_of(unit, generator))
+  places = range_list(0, runs.size)
   prove every at in places {
-    tied_delivery(site, runs, at, generator)
-      == units.sum(unit => delivered_if_tied(site, runs, at, unit, generator))
-  } by {
-    only_term(
-      site.units.size,
-      runs[at].target,
-      unit => delivered_if_tied(site, runs, at, unit, generator),
-    )
+    of_target(site, runs, at, unit => tied_demand_of(unit, generator))
+      <= drawn_from(site, runs, at, generator)
   }
 
-  sum_by_rows_or_columns(
-    units,
-    places,
-    (unit, at) => delivered_if_tied(site, runs, at, unit, generator),
-    unit => tied_demand_at(site, unit, generator),
-    at => tied_delivery(site, runs, at, generator),
-  )
-
-  prove every at in places {
-    tied_delivery(site, runs, at, generator) <= drawn_from(site, runs, at, generator)
-  }
-
-  prove places.sum(at => tied_delivery(site, runs, at, generator))
+  prove places.sum(at => of_target(site, runs, at, unit => tied_demand_of(unit, generator)))
     <= places.sum(at => drawn_from(site, runs, at, generator))
   output_is_drawn(site, runs, generator, runs.size)
-}
-
-spec fn tied_demand_at(site: Site, unit: Int, generator: Int) -> Int {
-  if site.units.get(unit) is some(found) { tied_demand_of(found, generator) } else { 0 }
-}
-
-spec fn tied_delivery(site: Site, runs: [Run], at: Int, generator: Int) -> Int {
-  if runs.get(at) is some(run) { tied_demand_at(site, run.target, generator) } else { 0 }
-}
-
-spec fn delivered_if_tied(site: Site, runs: [Run], at: Int, unit: Int, generator: Int) -> Int {
-  if runs.get(at) is some(run) and run.target == unit {
-    tied_demand_at(site, unit, generator)
-  } else {
-    0
-  }
-}
-
-proof fn tied_unit_has_one_run(site: Site, runs: [Run], unit: Int, generator: Int) {
-  require is_safe(site, runs) and 0 <= unit < site.units.size
-  claim range_list(0, runs.size).sum(at => delivered_if_tied(site, runs, at, unit, generator))
-    == tied_demand_at(site, unit, generator)
-
-  if runs.find_where(run => run.target == unit) is some(only) {
-    only_term(runs.size, only, at => delivered_if_tied(site, runs, at, unit, generator))
-  }
-}
-
-spec fn demand_at(site: Site, unit: Int) -> Int {
-  if site.units.get(unit) is some(found) { demand_of(found) } else { 0 }
-}
-
-spec fn delivered(site: Site, runs: [Run], at: Int) -> Int {
-  if runs.get(at) is some(run) { demand_at(site, run.target) } else { 0 }
-}
-
-spec fn delivered_to(site: Site, runs: [Run], at: Int, unit: Int) -> Int {
-  if runs.get(at) is some(run) and run.target == unit { demand_at(site, unit) } else { 0 }
-}
-
-spec fn drawn_from(site: Site, runs: [Run], at: Int, generator: Int) -> Int {
-  if depends_on(runs, at, generator) { delivered(site, runs, at) } else { 0 }
-}
-
-proof fn only_term(count: Int, only: Int, term: fn(Int) -> Int) {
-  require 0 <= only < count
-  require every i in 0..count { i == only or term(i) == 0 }
-  claim range_list(0, count).sum(term) == term(only)
-}
-
-proof fn output_is_drawn(site: Site, runs: [Run], generator: Int, count: Int) {
-  require is_safe(site, runs) and 0 <= count <= runs.size
-  decreases count
-
-  spec done = range_list(0, count)
-  claim done.sum(at => drawn_from(site, runs, at, generator))
-    == done.sum(at => if depends_on(runs, at, generator) { draw_of(site, runs, at, 0) } else { 0 })
-      + done.sum(at => if depends_on(runs, at, generator) { draw_of(site, runs, at, 1) } else { 0 })
-      + done.sum(at => if depends_on(runs, at, generator) { draw_of(site, runs, at, 2) } else { 0 })
-
-  if count > 0 {
-    output_is_drawn(site, runs, generator, count - 1)
-    if depends_on(runs, count - 1, generator) { is_on_real_lines(site, runs, count - 1, generator) }
-  }
-}
-
-proof fn run_has_one_generator(site: Site, runs: [Run], at: Int) {
-  require is_safe(site, runs) and 0 <= at < runs.size
-  claim range_list(0, site.units.size).sum(unit => drawn_from(site, runs, at, unit))
-    == delivered(site, runs, at)
-
-  generator = wiring.generator_of(runs, at)
-  is_on_real_lines(site, runs, at, generator)
-  only_term(site.units.size, generator, unit => drawn_from(site, runs, at, unit))
-}
-
-proof fn unit_has_one_run(site: Site, runs: [Run], unit: Int) {
-  require is_safe(site, runs) and 0 <= unit < site.units.size
-  claim range_list(0, runs.size).sum(at => delivered_to(site, runs, at, unit))
-    == demand_at(site, unit)
-
-  if runs.find_where(run => run.target == unit) is some(only) {
-    only_term(runs.size, only, at => delivered_to(site, runs, at, unit))
-  }
 }
