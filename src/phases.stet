@@ -101,7 +101,5 @@ pub proof fn tied_demand_is_drawn(site: Site, runs: [Run], generator: Int) {
       <= drawn_from(site, runs, at, generator)
   }
 
-  prove places.sum(at => of_target(site, runs, at, unit => tied_demand_of(unit, generator)))
-    <= places.sum(at => drawn_from(site, runs, at, generator))
   output_is_drawn(site, runs, generator, runs.size)
 }

@@ -22,20 +22,7 @@ proof fn laid_cables_add_up(checked: Plan, stock: Size) {
   prove every at in 0..checked.runs.size {
     checked.runs[at].cables.count(cable => cable.stock == stock)
       == uses_in(checked.runs[at].cables, stock, 0, count)
-  } by {
-    prove safety.is_connected(checked.site, checked.runs, at)
-    count_same(
-      checked.runs[at].cables,
-      cable => cable.stock == stock,
-      cable => cable.stock == stock and 0 <= cable.number < count,
-    )
   }
-
-  sum_same(
-    checked.runs,
-    run => run.cables.count(cable => cable.stock == stock),
-    run => uses_in(run.cables, stock, 0, count),
-  )
 }
 
 proof fn numbers_add_up(runs: [Run], stock: Int, count: Int) {

@@ -27,7 +27,6 @@ proof fn equipment_needs_its_run(site: Site, runs: [Run], unit: Int) {
     run = runs[at]
     on = wiring.phase_of(site, runs, at) else 0
     phases.cables_keep_the_phases(site, run, run.cables.size)
-    prove range_list(0, runs.size)[at] == at
     prove draw <= wiring.run_load_of(site, runs, at, on)
     prove safety.can_carry(site, run, wiring.run_load_of(site, runs, at, on))
   }

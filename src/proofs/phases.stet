@@ -60,6 +60,7 @@ proof fn unit_has_one_run(site: Site, runs: [Run], unit: Int, amount: fn(Unit) -
   claim range_list(0, runs.size).sum(at => if_target(site, runs, at, unit, amount))
     == of_unit(site, unit, amount)
 
+  // Nothing is fed twice, so no other run adds to the sum.
   if runs.find_where(run => run.target == unit) is some(only) {
     only_term(runs.size, only, at => if_target(site, runs, at, unit, amount))
   }
