@@ -155,7 +155,7 @@ The scripts in test/ need python3, and share no code with the program:
 - planted_ties.py does the same for 10 streets whose generators' stretches overlap, with all, half and three of the equipment tied. All but one have no spare cable.
 - shared_cables.py does the same for 300 sites whose runs were laid with any mix of lengths, and not with the cheapest.
 - detours.py audits the warnings for 100 sites with ways measured between any two units.
-- long_waits.py, drawn_waits.py and drawn_refusals.py compare the processor time for 18 streets that have adapters both ways, limits on the drop or many power strips with that for ordinary ones.
+- time_once_slow_streets.py, time_drop_limits.py and time_refusals.py compare the processor time for 18 streets that have adapters both ways, limits on the drop or many power strips with that for ordinary ones.
 - missing_cables.py tries 300 small files. Where a refusal asks for just one run, it adds that cable, and requires a plan.
 - small_sites.py gives the program 200 small files, and tries every wiring of each. The program has to print a plan exactly when there is one, and it has to be the cheapest and pass the audit. src/exhaustive.tests compares the planner with 150 more, judged by the proved check, and src/box_reasons.tests checks each box's line in 2,000 attempts against trying every cable.
 - small_drops.py takes 80 more, and requires the same wiring with `volts` as without. For those that have a plan, it lowers a limit on the drop until there's none, and makes that comparison with every wiring at each step.

@@ -1,14 +1,12 @@
 #!/usr/bin/env python3
 """Measures ways between any two units of made-up sites, and audits the warnings in their plans."""
 import itertools
-import json
 import math
-import os
 import random
-import subprocess
 from collections import Counter
 
-from audit import VOCALS, audit, exact, measured_way, way
+from audit import VOCALS, exact, measured_way, way
+from program import audited_plan
 
 
 def measured_site(seed):
@@ -63,7 +61,5 @@ def cases(plan):
 
 seen = Counter()
 for seed in range(100):
-    site = measured_site(seed)
-    report = subprocess.check_output([os.environ["PROGRAM"], "-"], input=json.dumps(site), text=True)
-    seen.update(cases(audit(site, report)))
+    seen.update(cases(audited_plan(measured_site(seed))))
 assert len(seen) == 12 and min(seen.values()) >= 10, f"some cases are too rare: {seen}"

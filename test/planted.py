@@ -1,19 +1,10 @@
 #!/usr/bin/env python3
 """Runs the built program on streets that are known to have a plan, and audits what it prints."""
-import json
-import os
-import subprocess
 from collections import Counter
 
-from audit import audit
 from mixed_streets import mixed_street
+from program import audited_plan
 from streets import street
-
-
-def check(site):
-    run = subprocess.run([os.environ["PROGRAM"], "-"], input=json.dumps(site), text=True, capture_output=True)
-    assert run.returncode == 0, run.stderr
-    return audit(site, run.stdout)
 
 
 def parts_in_use(plan):
@@ -34,11 +25,11 @@ def parts_in_use(plan):
 
 # There's not one spare cable, and no spare amp on a generator's busiest phase.
 for seed in range(10):
-    check(street(seed, generator_count=2, boxes_each=2, headroom=1))
-    check(street(seed, generator_count=3, boxes_each=3, headroom=1))
+    audited_plan(street(seed, generator_count=2, boxes_each=2, headroom=1))
+    audited_plan(street(seed, generator_count=3, boxes_each=3, headroom=1))
 
 # These seven amplifiers need every cable.
-check(mixed_street(45, [2, 2]))
+audited_plan(mixed_street(45, [2, 2]))
 
 # Only saving cables solves this street. A stage with its own generator and cables is still balanced.
 tight = mixed_street(12, [1, 2, 3])
@@ -47,15 +38,15 @@ tight["generators"].append({"name": "Stage", "at": [0, 0], "phase_amps": 10, "ou
     {"connector": "IEC", "amps": 10, "phase": phase, "count": 6} for phase in (1, 2, 3)]})
 tight["equipment"] += [{"name": f"Pedal {n}", "at": [0, 0], "inlet": "IEC", "amps": n / 10} for n in range(1, 7)]
 tight["cables"].append({"name": "Lead", "plug": "IEC", "socket": "IEC", "meters": 2, "amps": 10, "count": 6})
-assert check(tight).live["Stage"].gap() == 0
+assert audited_plan(tight).live["Stage"].gap() == 0
 
 # These have no spare amp or outlet either. The larger ones are tried with no spare cable, and with
 # one of each kind.
 seen = Counter()
 for seed in range(15):
     for line_counts, spare in [([1, 2], 0), ([1, 2, 3], 0), ([1, 2, 3], 1), ([3, 3, 2, 1], 0), ([3, 3, 2, 1], 1)]:
-        seen.update(parts_in_use(check(mixed_street(seed, line_counts, spare))))
+        seen.update(parts_in_use(audited_plan(mixed_street(seed, line_counts, spare))))
 assert min(seen.values()) >= 10, f"too few plans use each part: {seen}"
 
 # This is far larger than a real rehearsal, with over 200 amplifiers.
-check(street(0, generator_count=8, boxes_each=6, spare=0.1))
+audited_plan(street(0, generator_count=8, boxes_each=6, spare=0.1))

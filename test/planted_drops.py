@@ -1,35 +1,22 @@
 #!/usr/bin/env python3
 """Runs the built program on streets whose stock is known to allow their limits on the drop, and audits each plan."""
 import json
-import os
-import subprocess
 from pathlib import Path
 
-from audit import audit
 from gauged_streets import gauged_street
-
-
-def run_on(site):
-    return subprocess.run([os.environ["PROGRAM"], "-"], input=json.dumps(site), text=True, capture_output=True)
-
-
-def check(site):
-    run = run_on(site)
-    assert run.returncode == 0, run.stderr
-    audit(site, run.stdout)
-
+from program import audited_plan, run_on
 
 # These have about 45 amplifiers, and no spare cable.
 for seed in range(2):
-    check(gauged_street(seed, generator_count=3, boxes_each=3, is_thinned=True, delicate=0.2))
-    check(gauged_street(seed, generator_count=3, boxes_each=3, delicate=1))
+    audited_plan(gauged_street(seed, generator_count=3, boxes_each=3, is_thinned=True, delicate=0.2))
+    audited_plan(gauged_street(seed, generator_count=3, boxes_each=3, delicate=1))
 
 for seed in range(5):
-    check(gauged_street(seed, generator_count=2, boxes_each=2, is_thinned=True))
-    check(gauged_street(seed, generator_count=2, boxes_each=2, delicate=1, spare=0.1))
+    audited_plan(gauged_street(seed, generator_count=2, boxes_each=2, is_thinned=True))
+    audited_plan(gauged_street(seed, generator_count=2, boxes_each=2, delicate=1, spare=0.1))
 
 # This has no cable, amp or meter of path to spare either. Only the search that saves cables solves it.
-check(json.loads((Path(__file__).parent / "sites" / "nothing_to_spare.json").read_text()))
+audited_plan(json.loads((Path(__file__).parent / "sites" / "nothing_to_spare.json").read_text()))
 
 # One limit that can't be kept doesn't get the rest of the street blamed.
 hopeless = gauged_street(0, generator_count=2, boxes_each=2, is_thinned=True, spare=0.3)

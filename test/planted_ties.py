@@ -2,11 +2,10 @@
 """Runs the built program on streets whose ties are known to allow a plan, and audits what it prints."""
 import random
 
-from audit import audit
 from crossed_streets import crossed_street
 from gauged_streets import gauged_street
 from mixed_streets import mixed_street
-from small_sites import run_on
+from program import audited_plan, run_on
 from streets import street
 
 
@@ -16,9 +15,7 @@ def check(site):
     for tied_count in (len(equipment), len(equipment) // 2, 3):
         for unit in equipment[tied_count:]:
             unit.pop("generator", None)
-        run = run_on(site)
-        assert run.returncode == 0, run.stderr
-        audit(site, run.stdout)
+        audited_plan(site)
 
 
 # None of these has a spare cable, and the generators' stretches of the street overlap.

@@ -7,7 +7,7 @@ import random
 from collections import Counter
 
 from audit import audit
-from small_sites import run_on
+from program import run_on
 
 
 def towers(seed):

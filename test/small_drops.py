@@ -6,7 +6,8 @@ import re
 from collections import Counter
 
 from audit import audit, drop_limit, exact, trimmed
-from small_sites import compare, run_on, small_site
+from program import run_on
+from small_streets import compare, small_site
 
 
 def without_voltages(report):

@@ -4,7 +4,8 @@ import random
 from collections import Counter
 
 from audit import VOCALS, exact, trimmed
-from small_sites import compare, run_on, small_site
+from program import run_on
+from small_streets import compare, small_site
 
 
 def impossible_ties(site):

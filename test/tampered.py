@@ -2,12 +2,11 @@
 """Checks that the audit passes the examples' plans, and notices any one slip in them."""
 import copy
 import json
-import os
 import re
-import subprocess
 from pathlib import Path
 
 from audit import audit
+from program import report_for
 
 
 def planned(name, volts):
@@ -17,7 +16,7 @@ def planned(name, volts):
         site["equipment"][0]["max_drop_percent"] = 20
         for cable in site["cables"]:
             cable["mm2"] = {10: 1.5, 16: 2.5, 20: 2.5, 32: 6}[cable["amps"]]
-    report = subprocess.check_output([os.environ["PROGRAM"], "-"], input=json.dumps(site), text=True)
+    report = report_for(site)
     audit(site, report)
     return site, report
 

@@ -1,17 +1,14 @@
 """Compares the program's processor time on two sites, which says the same on any machine."""
-import json
 import math
-import os
 import resource
-import subprocess
 
 from audit import audit
+from program import run_on
 
 
 def timed_run(site, most_seconds=resource.RLIM_INFINITY):
     before = resource.getrusage(resource.RUSAGE_CHILDREN).ru_utime
-    run = subprocess.run([os.environ["PROGRAM"], "-"], input=json.dumps(site), text=True, capture_output=True,
-                         preexec_fn=lambda: resource.setrlimit(resource.RLIMIT_CPU, (most_seconds, most_seconds)))
+    run = run_on(site, preexec_fn=lambda: resource.setrlimit(resource.RLIMIT_CPU, (most_seconds, most_seconds)))
     return run, resource.getrusage(resource.RUSAGE_CHILDREN).ru_utime - before
 
 
