@@ -5,23 +5,18 @@ boxes have others' between them, and an amplifier's nearest box is often of no u
 """
 import math
 import random
-from collections import Counter
 
 from audit import VOCALS
-
-LENGTHS = [10, 25, 50]
+from laying import lay_run, list_stock, needed_between
 
 
 def crossed_street(seed, generator_count, box_count, amplifier_count, reach=30, spare=0.0):
     """`reach` is how far an amplifier may be from its box, and `spare` the share of extra cables."""
-    rng, used = random.Random(seed), Counter()
+    rng, laid = random.Random(seed), []
 
     def lay(source, target):
-        missing = sum(abs(a - b) for a, b in zip(source["at"], target["at"])) + 2
-        while missing > 0:
-            length = next((each for each in LENGTHS if each >= missing), LENGTHS[-1])
-            used[target["inlet"], length] += 1
-            missing -= length
+        connector = target["inlet"]
+        laid.extend(lay_run(needed_between(source, target), connector, 63 if connector == "CEE63" else 20))
 
     trunk_outlet = {"connector": "CEE63", "amps": 63}
     generators = [{"name": f"Generator {n + 1}", "at": [rng.randint(0, box_count * 30), 15], "outlets": [trunk_outlet]}
@@ -59,9 +54,5 @@ def crossed_street(seed, generator_count, box_count, amplifier_count, reach=30, 
         "limits": {"load_percent": 100, "slack_meters": 2},
         "connectors": {"single_phase": ["NBR20"], "three_phase": ["CEE63"]},
         "generators": generators, "boxes": boxes, "equipment": equipment,
-        "cables": [
-            {"name": f"{connector} {meters}m", "plug": connector, "socket": connector, "meters": meters,
-             "amps": 63 if connector == "CEE63" else 20, "count": count + math.ceil(count * spare)}
-            for (connector, meters), count in sorted(used.items())
-        ],
+        "cables": list_stock(laid, "{plug} {meters}m", spare_share=spare),
     }

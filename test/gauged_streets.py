@@ -5,14 +5,13 @@ what that loses.
 """
 import math
 import random
-from collections import Counter
 from dataclasses import dataclass
 
 from audit import VOCALS, counted_current, exact, milliohms
+from laying import lay_run, list_stock, needed_between
 from streets import tie
 
 VOLTS = 127
-LENGTHS = [10, 25, 50]
 SECTIONS = {"NBR20": [1.5, 2.5, 4, 6], "CEE63": [6, 10, 16]}
 
 
@@ -46,12 +45,10 @@ class GaugedStreet:
         return [unit["at"][0] + self.rng.randint(-reach, reach), self.rng.choice([-6, 6])]
 
     def lay(self, source, above, target, lines):
-        missing = sum(abs(a - b) for a, b in zip(source["at"], target["at"])) + 2
-        connector, cables = target["inlet"], []
-        while missing > 0:
-            meters = next((each for each in LENGTHS if each >= missing), LENGTHS[-1])
-            cables.append({"plug": connector, "meters": meters, "mm2": self.rng.choice(SECTIONS[connector])})
-            missing -= meters
+        connector = target["inlet"]
+        cables = lay_run(needed_between(source, target), connector, 63 if connector == "CEE63" else 20)
+        for cable in cables:
+            cable["mm2"] = self.rng.choice(SECTIONS[connector])
         self.runs.append(Run(target, cables, dict.fromkeys(lines, 0), above))
         return self.runs[-1]
 
@@ -129,15 +126,11 @@ def gauged_street(seed, generator_count, boxes_each, is_thinned=False, delicate=
         if "outlets" not in run.target and street.rng.random() < delicate:
             run.target["max_drop_percent"] = as_limit(run.drop())
 
-    used = Counter((cable["plug"], cable["meters"], cable["mm2"]) for run in street.runs for cable in run.cables)
+    laid = [cable for run in street.runs for cable in run.cables]
     return {
         **street.site,
         "volts": VOLTS,
         "limits": {"load_percent": 100, "slack_meters": 2, "max_drop_percent": as_limit(street.worst_drop())},
         "connectors": {"single_phase": ["NBR20"], "three_phase": ["CEE63"]},
-        "cables": [
-            {"name": f"{connector} {meters}m {mm2}mm2", "plug": connector, "socket": connector, "meters": meters,
-             "amps": 63 if connector == "CEE63" else 20, "mm2": mm2, "count": count + math.ceil(count * spare)}
-            for (connector, meters, mm2), count in sorted(used.items())
-        ],
+        "cables": list_stock(laid, "{plug} {meters}m {mm2}mm2", spare_share=spare),
     }

@@ -1,17 +1,16 @@
 """Makes up sites that are known to have a plan, with the parts that those in streets.py don't have.
 
 Those are generators with one or two lines, power strips, three-phase equipment, measured ways and
-a limit on the cables in a run. Lengths are in centimeters and currents in hundredths of an amp
-until they're entered.
+a limit on the cables in a run. Currents are in hundredths of an amp until they're entered.
 """
 import math
 import random
-from collections import Counter
 
+from laying import cable, lay_run, length_of, list_stock
 from streets import tie
 
-LENGTHS = [750, 2000, 5000]
-SLACK = 150
+LENGTHS = [7.5, 20.0, 50.0]
+SLACK = 1.5
 
 
 class MixedStreet:
@@ -22,7 +21,7 @@ class MixedStreet:
             "connectors": {"single_phase": ["NBR20", "CEE16"], "three_phase": ["CEE32", "CEE63"]},
             "generators": [], "boxes": [], "equipment": [], "measured": [],
         }
-        self.used = Counter()
+        self.laid = []
         self.most_cables = self.longest_path = self.worst_gap = 0
 
     def add(self, part, noun, near, reach, **fields):
@@ -34,21 +33,19 @@ class MixedStreet:
         """A measured way may be a short cut or a detour, and its ends come in either order."""
         dx, dy = (round(abs(a - b) * 100) for a, b in zip(source["at"], target["at"]))
         if self.rng.random() < 0.7:
-            return dx + dy
-        way = math.ceil(math.hypot(dx, dy)) + self.rng.choice([1, 1200])
+            return (dx + dy) / 100
+        way = (math.ceil(math.hypot(dx, dy)) + self.rng.choice([1, 1200])) / 100
         ends = self.rng.sample([source["name"], target["name"]], 2)
-        self.site["measured"].append({"between": ends, "meters": way / 100})
+        self.site["measured"].append({"between": ends, "meters": way})
         return way
 
     def lay(self, source, socket, target, amps):
         """Uses up cables with this rating for a run, and returns their length."""
-        needed = self.way(source, target) + SLACK
-        cables = [] if socket == target["inlet"] else [(socket, target["inlet"], 50, amps)]
-        while (missing := needed - sum(cable[2] for cable in cables)) > 0:
-            cables.append((socket, socket, next((each for each in LENGTHS if each >= missing), LENGTHS[-1]), amps))
-        self.used.update(cables)
+        adapters = [] if socket == target["inlet"] else [cable(socket, target["inlet"], 0.5, amps)]
+        cables = lay_run(self.way(source, target) + SLACK, socket, amps, adapters, LENGTHS)
+        self.laid += cables
         self.most_cables = max(self.most_cables, len(cables))
-        return sum(cable[2] for cable in cables)
+        return length_of(cables)
 
     def feed_equipment(self, source, socket, path, noun, inlet, draw, cable_amps):
         unit = self.add("equipment", noun, source["at"], 15, inlet=inlet, amps=draw / 100)
@@ -107,13 +104,9 @@ def mixed_street(seed, line_counts, spare=0, spread=1.0, is_tied=False):
     return {
         **street.site,
         "limits": {
-            "load_percent": street.percent, "slack_meters": SLACK / 100,
+            "load_percent": street.percent, "slack_meters": SLACK,
             "max_phase_gap_amps": max(street.worst_gap, 1) / 100,
-            "max_path_meters": street.longest_path / 100, "max_cables_per_run": street.most_cables,
+            "max_path_meters": street.longest_path, "max_cables_per_run": street.most_cables,
         },
-        "cables": [
-            {"name": f"{plug}-{socket} {length / 100:g}m {amps}A", "plug": plug, "socket": socket,
-             "meters": length / 100, "amps": amps, "count": count + spare}
-            for (plug, socket, length, amps), count in sorted(street.used.items())
-        ],
+        "cables": list_stock(street.laid, "{plug}-{socket} {meters:g}m {amps}A", spare_each=spare),
     }

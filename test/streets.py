@@ -1,9 +1,8 @@
 """Makes up sites that are known to have a plan, by wiring a street and listing what that took."""
 import math
 import random
-from collections import Counter
 
-LENGTHS = [10, 25, 50]
+from laying import cable, lay_run, length_of, list_stock, needed_between
 
 
 def tie(equipment, generator):
@@ -22,21 +21,15 @@ def street(seed, generator_count, boxes_each, spare=0.0, headroom=1.15, spread=1
         "connectors": {"single_phase": ["NBR20", "CEE16"], "three_phase": ["CEE63"]},
         "generators": [], "boxes": [], "equipment": [],
     }
-    used = Counter()
+    laid = []
 
     def lay(source, target, connector, amps):
         """Uses up cables for a run, and returns their length."""
-        missing = sum(abs(a - b) for a, b in zip(source["at"], target["at"])) + 2
         rating = 63 if connector == "CEE63" else 10 if amps <= 8 else 20
-        total = 0
-        if target["inlet"] != connector:
-            used[connector, target["inlet"], 1, 20] += 1
-            total = 1
-        while total < missing:
-            length = next((each for each in LENGTHS if each >= missing - total), LENGTHS[-1])
-            used[connector, connector, length, rating] += 1
-            total += length
-        return total
+        adapters = [] if target["inlet"] == connector else [cable(connector, target["inlet"], 1, 20)]
+        cables = lay_run(needed_between(source, target), connector, rating, adapters)
+        laid.extend(cables)
+        return length_of(cables)
 
     worst_gap = longest_path = 0
     for g in range(generator_count):
@@ -75,9 +68,5 @@ def street(seed, generator_count, boxes_each, spare=0.0, headroom=1.15, spread=1
                 unit["role"] = ["main_vocals", "backup_vocals"][g]
 
     site["limits"].update(max_phase_gap_amps=max(worst_gap, 1), max_path_meters=longest_path)
-    site["cables"] = [
-        {"name": f"{plug}-{socket} {meters}m {amps}A", "plug": plug, "socket": socket,
-         "meters": meters, "amps": amps, "count": count + math.ceil(count * spare)}
-        for (plug, socket, meters, amps), count in sorted(used.items())
-    ]
+    site["cables"] = list_stock(laid, "{plug}-{socket} {meters}m {amps}A", spare_share=spare)
     return site
