@@ -1,12 +1,19 @@
 # Samba rehearsal power plan
 
-Connects a sound crew's amplifiers to its generators with the cables that it owns. It balances each generator's phases, and keeps the main and backup vocals on different generators. It prints a cable laying list, the load on every branch, and what would fall silent if each generator stopped. Given the voltage, it also prints what reaches each piece of equipment, and keeps any limit on the drop.
+This command plans the power for a samba school's street rehearsal. The sound crew describes its generators, distribution boxes, equipment and cables in one file, along with the limits that its electrician has set. The command then says which cables to lay where, so that nothing is overloaded and each generator's phases are balanced. It keeps the main and backup vocals on different generators, so that the singers are still heard if one stops.
 
-    stet release -o out/powerplan
+A plan is only as good as the numbers that were entered. It doesn't check the neutral's current or switch-on surges, so the electrician still has to approve it.
+
+## Making a plan
+Build the program, and give it a site's file:
+
+    stet build -o out/powerplan
     out/powerplan examples/corner.json
-    out/powerplan examples/avenue.json --effort 10
 
-The first plan begins:
+It exits with 0 for a plan, 1 if it has none, 2 for bad input, and 3 if the output was lost. With `--effort N` it searches N times as long, which may find a plan that it had missed, or a better one. [examples/avenue.json](examples/avenue.json) is a larger site to try that on.
+
+### Reading a plan
+The example above prints this:
 
     POWER PLAN: 6 runs, 8 cables, 155 m
 
@@ -14,13 +21,69 @@ The first plan begins:
     From        Outlet       To            Needs  Cables, from the outlet on
     Truck       1: CEE32     Corner box     47 m  Trunk #1 (25 m) + Trunk #2 (25 m)
     Corner box  1: NBR20 L1  Lead vocals     7 m  Short #1 (10 m)
+    Corner box  2: NBR20 L1  Cavaquinho      9 m  Short #2 (10 m)
+    Corner box  3: NBR20 L2  Subwoofer      17 m  Long #1 (25 m)
+    Corner box  5: NBR20 L3  Far speakers   32 m  Long #2 (25 m) + Long #3 (25 m)
+    Portable    1: NBR20 L1  Spare vocals    7 m  Short #3 (10 m)
 
-It exits with 0 for a plan, 1 if there's none (and says what's in the way), 2 for bad input, and 3 if the output was lost. The plan is only as good as the numbers entered. It doesn't check the neutral's current or surges, so the electrician still approves it.
+    Spare cables: none
+    Unused generators and boxes: none
 
-"Heard" only holds if the two vocal systems share no equipment, so each needs its own mixer. A site has one voltage, and equipment that's fed across two phases, such as 220 V on a 127/220 V generator, can't be entered.
+    LOADS IN AMPS (a limit is 80% of the branch's lowest rating)
+    Branch              L1     L2    L3  Limit  Used  Phase gap
+    Truck             9.50  10.00  9.00  32.00   32%       1.00
+      Corner box      9.50  10.00  9.00  25.60   40%
+        Lead vocals   6.00      -     -   8.00   75%
+        Cavaquinho    3.50      -     -   8.00   44%
+        Subwoofer        -  10.00     -  16.00   63%
+        Far speakers     -      -  9.00  16.00   57%
+    Portable          4.00      -     -  16.00   25%
+      Spare vocals    4.00      -     -   8.00   50%
+
+    IF A GENERATOR STOPS
+    Truck: the singers are heard on the backup vocals.
+      Silent: Lead vocals
+      Silent: Cavaquinho
+      Silent: Subwoofer
+      Silent: Far speakers
+    Portable: the singers are heard on the main vocals.
+      Silent: Spare vocals
+
+Each row of the **laying list** is a run, which is one or more cables joined end to end. The first row says to join two trunk cables, and to lead them from the truck's outlet 1 to the corner box, which needs 47 m.
+
+The table of **loads** shows what each branch carries on the phases L1, L2 and L3, counting everything that's indented below it. "Used" is the share of the limit that the busiest phase takes, and the phase gap is the difference between a generator's busiest and idlest phases.
+
+The last part says **what falls silent** if each generator stops. "Heard" only holds if the two vocal systems share no equipment, so each needs its own mixer.
+
+Any warnings come just under the first line. If the site gives its voltage, the plan also says [how much reaches each piece of equipment](#voltage-drop).
+
+### Reading a refusal
+Without a plan, the program prints only what's in the way. There are two kinds of refusal.
+
+**"No plan is possible"** means that no wiring can keep the rules, so something on the site has to change. Here the cavaquinho's amplifier draws 17 A, where an outlet may carry 16:
+
+    sed 's/3\.5/17/' examples/corner.json | out/powerplan -
+
+    powerplan: no plan is possible.
+      Cavaquinho: no single-phase outlet may carry its 17 A.
+
+**"No plan was found"** means that the search gave up, though there may be a plan. The reasons describe its best attempt. They name the equipment that's left out, and anything that's over the limit on the phase gap or the drop. Here the corner box is 4 m further from the truck:
+
+    sed 's/45, 0/49, 0/' examples/corner.json | out/powerplan -
+
+    powerplan: no plan was found, though a higher --effort may find one. In the best attempt:
+      Lead vocals is left out: no outlet of its kind is free and has power.
+      Cavaquinho is left out: no outlet of its kind is free and has power.
+      Subwoofer is left out: no outlet of its kind is free and has power.
+      Far speakers is left out: no outlet of its kind is free and has power.
+      Corner box isn't connected: the nearest outlet with room is on Truck, and the cables left make no suitable run of 51 m from CEE32 to CEE32.
+
+If equipment is left out, each box that isn't connected is listed after it, and that's often the real cause. In this case the crew needs a longer trunk.
+
+A box that can't be connected gets the reason that untied equipment with its place, its inlet and no load would get. If it could be connected, but by the needed lengths all that's left out would then be over `max_path_meters`, its line says so. Any other box is just said not to be connected.
 
 ## Describing a site
-Start from [examples/corner.json](examples/corner.json). Lengths are in meters, and currents are in amps for each phase, with up to two decimal places. A position, `at`, is `[x, y]`, with x along the street. A run needs the distance along x, plus the distance along y, plus the slack. Fields in *italics* are optional.
+A site is a JSON file, and [examples/corner.json](examples/corner.json) is a good one to start from. Lengths are in meters, and currents are in amps for each phase, with up to two decimal places. A position, `at`, is `[x, y]`, with x along the street. A cable can't cut across a block, so a run needs the distance along x, plus the distance along y, plus the slack. Fields in *italics* are optional.
 
 | Part | Fields |
 |-|-|
@@ -34,40 +97,17 @@ Start from [examples/corner.json](examples/corner.json). Lengths are in meters, 
 | `cables` | `name`, `plug` (the end toward the generator), `socket`, `meters`, `amps` and *`count`*. An adapter is a cable whose ends differ. *`mm2`* is the section of each copper wire, which every cable needs if there's `volts`. |
 | *`measured`* | `between` (two names) and `meters`, where the real way differs from the calculated one. It only sets the length of a run between those two, so enter one for each pair that an obstacle lies between, including boxes. |
 
-If a plan links a measured pair through other units in less than was measured, it's still printed, with a warning:
+A site has one voltage, so equipment that's fed across two phases, such as 220 V on a 127/220 V generator, can't be entered.
+
+**Measured ways.** If a plan links a measured pair through other units in less than was measured, it's still printed, with a warning:
 
     WARNING: Truck and Tower are 90 m apart as measured, but the plan links them in 15 m. Measure Truck to Strip, Strip to Tower.
 
 Measure those runs, enter them and plan again. The sum is of the runs' ways, without slack, whatever the cables' lengths. There's no warning if all of those runs were measured. **A detour that the plan doesn't contradict in this way goes unnoticed,** as when the two units are on different generators.
 
-## When a box isn't connected
-If equipment is left out, each box that isn't connected in the best attempt is listed after it. One that can't be connected gets the reason that untied equipment with its place, its inlet and no load would:
+**Ties.** Equipment that names a `generator` is fed by that one, directly or through boxes, even if that takes more cable. Other equipment may share the generator and the boxes. A name that isn't a generator's is bad input.
 
-    Corner box isn't connected: the nearest outlet with room is on Truck, and the cables left make no suitable run of 47 m from CEE32 to CEE32.
-
-If it could be connected, but by the needed lengths all that's left out would then be over `max_path_meters`, it says so:
-
-    Corner box isn't connected: it would put what's left out over 50 m of cable from its generator.
-
-Any other box is just said not to be connected.
-
-## Tying equipment to a generator
-If you've decided where a piece of equipment gets its power, name that generator:
-
-    { "name": "Cavaquinho", "at": [5, 0], "inlet": "NBR20", "amps": 3, "generator": "Inverter" }
-
-That generator then feeds it, directly or through boxes, even if that takes more cable. Other equipment may share the generator and the boxes. The name's case and outer spaces don't matter, and a name that isn't a generator's exits with 2.
-
-A tie excuses no other rule. So no plan is possible if parts of both vocal systems are tied to one generator, or more than it may give, and that's said without a search:
-
-    Lead vocals and Spare vocals are both tied to Truck, but the main and backup vocals need different generators.
-    Over all phases, the equipment tied to Portable draws 25 A, and Portable may give 16 A.
-
-Any other reason about tied equipment names its generator too:
-
-    Cavaquinho (tied to Inverter) is left out: no outlet of its kind is free and has power.
-
-Such a reason speaks only of the outlets that this generator feeds, so another may still have room.
+A tie excuses no other rule. So no plan is possible if parts of both vocal systems are tied to one generator, or more than it may give, and that's said without a search. Any other reason names tied equipment as "Cavaquinho (tied to Inverter)". It speaks only of the outlets that this generator feeds, so another may still have room.
 
 ## Voltage drop
 With `volts`, a section follows the loads, as here for [test/sites/heavy_cable.json](test/sites/heavy_cable.json):
@@ -90,16 +130,12 @@ A limit needs `volts`. If no wiring that was tried keeps the limits, it exits wi
 
     Tower would lose 3.6% of its voltage, and its limit is 3.59%.
 
-## How it chooses
-Among safe plans, it looks for the lowest total of the cable's length, 5 m for each cable, and 25 m for each amp between a generator's busiest and idlest phases. If it finds none, it searches again for one that saves cables, and then improves that by the same measure. Load isn't balanced between generators.
+## The search, its limits and its times
+Among safe plans, the search looks for the lowest total of the cable's length, 5 m for each cable, and 25 m for each amp between a generator's busiest and idlest phases. Load isn't balanced between generators, so one may be at its limit while another is idle. If it finds no plan, it searches again for one that saves cables, and then improves that by the same measure.
 
-If some equipment stays left out, the search now and then holds each run to a share of each kind of cable, so that one run doesn't take all the long ones.
+At first it takes no notice of the drop. If its plan is over a limit on the drop, it goes on from there, and changes cables, outlets, phases and generators. Among the plans that keep the limits, it uses the same measure.
 
-Tied equipment is only tried on outlets that its generator feeds, or in boxes that then go to that generator. Now and then the search empties a few neighboring boxes, so that the generators can trade them. A street takes about as long with ties as without. With no spare cable, it missed the plan of about 1 in 100 made-up streets with ties.
-
-That search takes no notice of the drop. If its plan is over a limit on the drop, another search goes on from there, and changes cables, outlets, phases and generators. Among the plans that keep the limits, it uses the same measure.
-
-The search doesn't try everything, so it can miss the best plan, or any plan. That's likeliest with no spare cable, or where `max_path_meters` leaves a run's cables to add up to an exact length. It solved all of 200 made-up streets with three or four generators, many power strips and nothing at all to spare. `--effort N` searches N times as long.
+The search doesn't try everything, so it can miss the best plan, or any plan. That's likeliest with no spare cable, or where `max_path_meters` leaves a run's cables to add up to an exact length. It solved all of 200 made-up streets with three or four generators, many power strips and nothing at all to spare. With ties and no spare cable, it missed the plan of about 1 in 100. A street takes about as long with ties as without.
 
 These times are for the optimized program that `stet build` writes, with Stet 20270105, on four cores of a shared Xeon. They vary by half with its load. `stet run` and `--dev` builds are many times slower.
 
@@ -116,7 +152,7 @@ These times are for the optimized program that `stet build` writes, with Stet 20
 Many different lengths take longer: with 81 extensions entered one by one, adapters and a limit on the drop, a plan for 37 amplifiers took 14 s. A limit on the drop that can barely be kept takes about as long as finding no plan, and a higher effort may find a plan, or a cheaper one.
 
 ## What's proved, and what's tested
-The proofs about a plan start from the site as it was read, and stop before the text. Most of reading the file, and all of the printing, is only tested.
+The proofs about a plan start from the site as it was read, and stop before the text. Most of reading the file, and all of the printing, is only tested. `stet prove` checks the proofs, and `stet test --scripts` runs the tests, which need python3.
 
 **Checked on every run.** A wiring is only printed after a check, which is proved to pass exactly those that keep these rules (src/safety.stet):
 - Every piece of equipment is fed once, through a tree that starts at a generator.
@@ -143,20 +179,9 @@ The check also relies on a rule that's checked whenever a generator or a box is 
 **Proved of the reader.** When one generator or box is read from the decoded JSON, its outlets get the ratings, the counts and any phases that were entered, or else the file is refused. The site that's read never has a voltage without a section for every cable, or a limit on the drop without a voltage (src/site_file.stet).
 
 **Only tested.**
-- The rest of reading the file: that every entry and limit in it reaches the site, the JSON, the names and connectors, the vocal roles, which generator a tie names, and the other numbers. Also that a good file is accepted, and that an outlet which needs a `phase` is refused without one.
-- Turning the plan into text. That includes putting each number in its row and column, the laying list's labels and needed lengths, the totals in the first line, the warnings about vocals, the wording of those about detours, and the unused units.
-- The wording of the reasons for having no plan, the cable that a reason asks for, the outlets that it speaks of, why a box isn't connected, the equipment that's blamed for its drop, and that the search finds a good plan.
-- That `volts` and `mm2` don't change the wiring of a site with no limit on the drop.
+- The rest of reading the file is only tested. That covers the JSON, the names and connectors, the vocal roles, which generator a tie names and the other numbers, and that every entry and limit reaches the site. It also covers accepting a good file, and refusing an outlet that lacks a `phase` which it needs.
+- So is turning the plan into text. That includes putting each number in its row and column, the laying list's labels and needed lengths, the totals in the first line, the warnings about vocals, the wording of those about detours, and the unused units.
+- So are the wording and the order of a refusal's reasons, the cable that a reason asks for, the outlets that it speaks of, why a box isn't connected, and which equipment is blamed for its drop.
+- Nothing is proved of the search. Only tests show that it finds a good plan, that it does so in time, and that `volts` and `mm2` don't change the wiring of a site with no limit on the drop.
 
-The scripts in test/ need python3, and share no code with the program:
-- audit.py lays the cables of a printed plan, checks the rules, and works out every other line of it from the site's file. tampered.py checks that it notices a change to any word or figure in the examples' plans.
-- planted.py has the program solve 98 streets that are known to have a plan, and audits each. They include streets with no spare cable, power strips, three-phase equipment, generators with one or two lines, measured ways and every limit.
-- planted_drops.py does the same for 15 streets whose limits on the drop are just what a known wiring loses. Four have about 45 amplifiers and no spare cable.
-- planted_ties.py does the same for 10 streets whose generators' stretches overlap, with all, half and three of the equipment tied. All but one have no spare cable.
-- shared_cables.py does the same for 300 sites whose runs were laid with any mix of lengths, and not with the cheapest.
-- detours.py audits the warnings for 100 sites with ways measured between any two units.
-- time_once_slow_streets.py, time_drop_limits.py and time_refusals.py compare the processor time for 18 streets that have adapters both ways, limits on the drop or many power strips with that for ordinary ones.
-- missing_cables.py tries 300 small files. Where a refusal asks for just one run, it adds that cable, and requires a plan.
-- small_sites.py gives the program 200 small files, and tries every wiring of each. The program has to print a plan exactly when there is one, and it has to be the cheapest and pass the audit. src/exhaustive.tests compares the planner with 150 more, judged by the proved check, and src/box_reasons.tests checks each box's line in 2,000 attempts against trying every cable.
-- small_drops.py takes 80 more, and requires the same wiring with `volts` as without. For those that have a plan, it lowers a limit on the drop until there's none, and makes that comparison with every wiring at each step.
-- small_ties.py takes 120. For those that have a plan, it ties one piece of equipment after another to any generator, and makes that comparison at each step. It works out the reasons about impossible ties for itself.
+Most of those tests give the built program made-up sites. Hundreds are known to have a plan, which it has to find. Hundreds more are small enough to try every wiring, and there it has to print the cheapest plan, or refuse if there's none. An audit that shares no code with the program then works out every line of each plan from the site's file and the laying list (test/audit.py). Each script in test/ begins by saying what it checks.
