@@ -9,9 +9,9 @@ import ./site { Site }
 // These keep a round short, however large the street is.
 const max_left_out_retried = 4
 const max_neighbors = 6
-const max_of_one_generator = 40
+const max_of_generator = 40
 const max_vocals = 20
-const max_of_one_box = 12
+const max_of_box = 12
 const max_others = 5
 
 // A trade is among two or three of this many boxes that are nearest.
@@ -81,19 +81,15 @@ fn choose_rivals(site: Site, draft: Draft, center: Size, edit rng: Rng) -> List<
   var units = nearest_plugged(site, draft, center, rng.below(max_neighbors + 1))
   count = rng.between(1, max_others)
 
-  // The larger a group is, the more rarely it's chosen.
+  // The large groups are chosen rarely, since they take longest to plug in again.
+  root = draft.root(center)
   units += match rng.below(20) {
-    0 => sample_where(
-      site,
-      edit rng,
-      max_of_one_generator,
-      unit => draft.root(unit) == draft.root(center),
-    )
+    0 => sample_where(site, edit rng, max_of_generator, unit => draft.root(unit) == root)
     1 => sample_where(site, edit rng, max_vocals, unit => site.units[unit].is_vocal())
     2..=4 => sample_where(
       site,
       edit rng,
-      max_of_one_box,
+      max_of_box,
       unit => unit == center or draft.source(unit) == center,
     )
     5..=9 if not site.stock.is_empty() => {
@@ -126,8 +122,7 @@ fn choose_traded(site: Site, draft: Draft, center: Size, edit rng: Rng) -> List<
   units
 }
 
-// Each function from here on adds what it unplugs to `waiting`, whose last unit is plugged in
-// first.
+// `waiting` has the units to plug in again, and its last one goes first.
 fn unplug_all(edit draft: Draft, edit waiting: List<Size>, units: [Size]) {
   for unit in units {
     draft.unplug(unit)
